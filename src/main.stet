@@ -9,11 +9,13 @@ import server/config
 import server/http
 import server/members
 import server/saved_state
+import ./accounts
 import ./state { admin_role, database }
 import ./users
 
 fn add_routes(edit router: http.Router<Text>) {
   users.add_routes(edit router)
+  accounts.add_routes(edit router)
   router.health("/healthz", () => true)
 }
 

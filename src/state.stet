@@ -1,15 +1,26 @@
 // The stored data, and the rules that every change to it has to pass.
 import server/saved_state { Tx }
 import server/store
+import ./book { Account, Book, max_accounts }
 
 pub type Role = analyst | manager | director
 
 pub data User { name: Text, role: Role }
 
+pub data AccountIndexes { owner: store.Index<Text>, parent: store.Index<Text> }
+
+pub AccountIndexes is store.Indexes<Text, Account> {
+  fn add_keys(edit self, _id: Text, account: Account) {
+    @owner.add(account.owner)
+    if account.parent is some(parent) { @parent.add(parent) }
+  }
+}
+
 // One server holds one company's data.
 pub type State {
   // By member id. The administrator has no row, and so no part in a reshuffle.
   pub users: store.Table<Text, User> = store.Table(),
+  pub accounts: store.Table<Text, Account, store.InMemory, AccountIndexes> = store.Table(),
 }
 
 pub State is store.Tables
@@ -19,14 +30,49 @@ pub const database = saved_state.Database<State>.new()
 // The administrator's role in server/members, where everyone else has 0.
 pub const admin_role = 1
 
+pub fn State.role_of(self, user_id: Str) -> Role? { @users.get(user_id)?.role }
+
+pub fn State.book(self) -> Book { @accounts.all().to_map() }
+
+// Whether this account has the same owner as its parent and its subsidiaries. If it doesn't exist,
+// it mustn't have any subsidiaries.
+fn State.is_with_family(self, id: Str) -> Bool {
+  owner = @accounts.get(id)?.owner
+  if @accounts.get(id)?.parent is some(parent) and @accounts.get(parent)?.owner != owner {
+    return false
+  }
+
+  for child in @accounts.all_with_key(it => it.parent, id) {
+    if owner != child.value().owner { return false }
+  }
+
+  true
+}
+
 pub State is saved_state.Stored {
   keeps_members = true
 
   fn rules(before: State, after: State, edit tx: Tx) {
     // A new table won't compile until it's listed here.
-    State { users } = after
+    State { users, accounts } = after
+    role = before.role_of(tx.user_id)
 
     by_admin = users.all_changes(before.users, (_, _, _) => tx.role >= admin_role)
     tx.guard_rule("only the administrator changes users", by_admin)
+
+    together = accounts.all_changes(before.accounts, (id, _, _) => after.is_with_family(id))
+    tx.guard_rule("a corporate family is never divided", together)
+
+    owners_kept = accounts.all_changes(before.accounts, (_, was, now) => {
+      was is none or was?.owner == now?.owner
+    })
+
+    tx.guard_rule("only the director changes owners", owners_kept or role == :director)
+
+    tx.guard_rule(
+      "there are at most 50,000 accounts",
+      accounts.size() <= max_accounts,
+      message: "There can be at most 50,000 accounts.",
+    )
   }
 }

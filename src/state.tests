@@ -1,14 +1,26 @@
 // These tests break each rule in `State.rules` on purpose. The routes never do, so nothing else
 // would notice if a rule were weakened or removed.
 
-// Each user's id is the name of their role.
+fn account(owner: book.Id, parent: book.Id? = none) -> Account {
+  Account { name: "Acme", region: "west", workload: 1, owner, parent }
+}
+
+// Each user's id is the name of their role. Ann owns "top" and its subsidiary, "sub".
 fn company() -> State {
   var state = State {}
   for role in Role.all {
     state.users.insert(role.name, User { name: role.name, role })
   }
 
+  state.accounts.insert("top", account("ann"))
+  state.accounts.insert("sub", account("ann", "top"))
   state
+}
+
+fn give(edit state: State, ids: [Str], owner: book.Id) {
+  for id in ids {
+    _ = state.accounts.update(id, stored => { stored.owner = owner })
+  }
 }
 
 // Returns the rule that `user_id` would break by this edit, or "" if it's allowed.
@@ -24,4 +36,20 @@ test "only the administrator changes users" {
   expect broken_by("admin", company(), state => state.users.remove("analyst")) == ""
   expect broken_by("director", company(), state => state.users.remove("analyst"))
     == "only the administrator changes users"
+}
+
+test "a corporate family is never divided" {
+  rule = "a corporate family is never divided"
+  expect broken_by("director", company(), state => give(edit state, ["top", "sub"], "bo")) == ""
+  expect broken_by("director", company(), state => give(edit state, ["top"], "bo")) == rule
+  expect broken_by("director", company(), state => give(edit state, ["sub"], "bo")) == rule
+  expect broken_by("director", company(), state => state.accounts.remove("top")) == rule
+  expect broken_by("analyst", company(), state => state.accounts.put("new", account("bo", "sub")))
+    == rule
+}
+
+test "only the director changes owners" {
+  (user, rule) = (each("analyst", "manager", "admin", ""), "only the director changes owners")
+  expect broken_by(user, company(), state => give(edit state, ["top", "sub"], "bo")) == rule
+  expect broken_by(user, company(), state => state.accounts.remove("sub")) == rule
 }

@@ -1,0 +1,34 @@
+// Who may do what. A handler takes one of these callers, so a request is refused before its body
+// is read. A user's role never changes, and `State.rules` tests it again as a change is saved.
+import error
+import server/http { SignedIn }
+import server/verbs { NoDatabase }
+import ./state { database, Role }
+
+fn permit(by: SignedIn<Text>, roles: [Role]) {
+  is_allowed = database.state().role_of(by.id) is some(role) and roles.has(role)
+  if not is_allowed {
+    fail error.forbidden("your role doesn't allow that", code: "not_allowed")
+  }
+}
+
+// Anyone who takes part in planning a reshuffle, and so may read all of it.
+pub check Planner { pub readonly by: SignedIn<Text> }
+
+pub Planner is verbs.Caller<Text> {
+  checks = ["analyst, manager or director"]
+  fn admit(take by: SignedIn<Text>, _given: (), edit _tx: NoDatabase) -> Planner {
+    permit(by, [:analyst, :manager, :director])
+    Planner { by }
+  }
+}
+
+pub check Analyst { pub readonly by: SignedIn<Text> }
+
+pub Analyst is verbs.Caller<Text> {
+  checks = ["analyst"]
+  fn admit(take by: SignedIn<Text>, _given: (), edit _tx: NoDatabase) -> Analyst {
+    permit(by, [:analyst])
+    Analyst { by }
+  }
+}

@@ -1,0 +1,77 @@
+// The routes for customer accounts.
+import error
+import json { Json }
+import time
+import server/http { Request, Response }
+import server/verbs { Verbs }
+import ./access { Analyst, Planner }
+import ./book { Account, Id, Refusal, Row }
+import ./state { database }
+
+pub fn add_routes(edit router: http.Router<Text>) {
+  router.read("GET /accounts", list)
+  router.read("GET /accounts/:id", show)
+  router.with(http.Options { max_body: 32 << 20, cpu: 10s }, group => {
+    group.write("POST /accounts", upload)
+  })
+}
+
+data AccountView is Json {
+  id: Text,
+  name: Text,
+  region: Text,
+  workload: Int,
+  owner: Text,
+  parent: Text?,
+  deal_closes: time.Date?,
+}
+
+fn view(id: Str, account: Account) -> AccountView {
+  Account { name, region, workload, owner, parent, deal_closes } = account
+  AccountView { id, name, region, workload, owner, parent, deal_closes }
+}
+
+type PageSize = Int where 1 <= it <= 1_000
+data Wanted is http.Query { owner: Id? = none, from: Text = "", limit: PageSize = 100 }
+data AccountPage is Json { accounts: List<AccountView>, next: Text? }
+
+fn list(_: Planner, request: Request, wanted: Wanted) -> AccountPage {
+  database.read(request, state => {
+    page = match wanted.owner {
+      some(owner) => state.accounts
+        .all_with_key(it => it.owner, owner)
+        .page(wanted.from, wanted.limit, (id, account) => view(id, account))
+      none =>
+        state.accounts.all().page(wanted.from, wanted.limit, (id, account) => view(id, account))
+    }
+
+    AccountPage { accounts: page.items, next: page.next }
+  })
+}
+
+fn show(_: Planner, id: Str) -> AccountView {
+  view(id, error.found(database.state().accounts.get(id)))
+}
+
+// This is the shape of every other error, with the account that's at fault.
+data RefusalView is Json { error: Text, message: Text, account: Text }
+
+fn refuse(refusal: Refusal) -> Response {
+  Refusal { reason, account } = refusal
+  body = RefusalView { error: reason.name, message: reason.message, account }
+  http.json(reason.status, json.encode(body))
+}
+
+data Upload is Json { accounts: List<Row> }
+data Uploaded is Json { added: Int, updated: Int }
+
+fn upload(analyst: Analyst, request: Request, sent: Upload) -> Response {
+  if sent.accounts.size > book.max_accounts { fail error.new(413, "that's too many accounts") }
+
+  database.write(request, analyst.by, (state, _) => {
+    uploaded = book.read_upload(state.book(), sent.accounts) catch e { return refuse(e) }
+    updated = uploaded.count((id, _) => state.accounts.has(id))
+    for id, account in uploaded { state.accounts.put(id, account) }
+    http.json_of(200, Uploaded { added: uploaded.size - updated, updated })
+  })
+}

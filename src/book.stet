@@ -1,0 +1,109 @@
+// The book of accounts: who owns each one, and how they form corporate families.
+import time
+
+// Names an account or a representative, as the company's other systems do. It's safe in a path.
+pub type Id = Text
+  where is_id(it), "must be 1 to 64 letters, digits or . _ - @, and not begin with ."
+
+pub type Name = Text where 1 <= it.size <= 200
+pub type Region = Text where 1 <= it.size <= 64
+
+// In whatever unit the company likes, such as points or hours a year.
+pub type Workload = Int where 0 <= it <= 1_000_000
+
+pub const max_accounts = 50_000
+
+fn is_id(text: Str) -> Bool {
+  1 <= text.size <= 64
+    and not text.starts_with(".")
+    and text.bytes.all(b => b.is_letter() or b.is_digit() or b is '.' | '_' | '-' | '@')
+}
+
+pub data Account {
+  name: Name,
+  region: Region,
+  workload: Workload,
+  owner: Id,
+  parent: Id? = none,
+  deal_closes: time.Date? = none,  // when the earliest open deal is expected to close
+}
+
+pub type Book = Map<Text, Account>
+
+pub table Reason | status: u16 | message: Str {
+  listed_twice   | 400         | "The upload has this account twice."
+  owner_needed   | 400         | "A new account needs an owner."
+  unknown_parent | 409         | "This account's parent doesn't exist."
+  parent_loop    | 409         | "This account would be its own subsidiary."
+  family_divided | 409         | "This account would have a different owner from its parent."
+  owner_changed  | 409         | "An upload can't change an account's owner."
+}
+
+// Why a change to the book can't be made, and the account that's at fault.
+pub data Refusal { reason: Reason, account: Text }
+
+// Returns the id of each account's top parent, which names its family. An account that has no
+// parent is its own.
+pub fn top_parents(book: Book) -> Map<Text, Text> {
+  var tops = Map<Text, Text>()
+  for id, _ in book {
+    // Stop at an account whose top is known, so that a long chain is only climbed once.
+    var climbed = Set<Text>(), at: Text = id
+    while not tops.has(at) {
+      if climbed.has(at) { fail Refusal { reason: :parent_loop, account: at } }
+      climbed.add(at)
+      match book[at].parent {
+        none => tops[at] = at
+        some(parent) if book.has(parent) => at = parent
+        some(_) => fail Refusal { reason: :unknown_parent, account: at }
+      }
+    }
+
+    top = tops[at]
+    for member in climbed { tops[member] = top }
+  }
+
+  tops
+}
+
+// Fails unless every family has a top parent, and one owner.
+pub fn check_families(book: Book) {
+  _ = top_parents(book)
+  for id, account in book {
+    if account.parent is some(parent) and book[parent].owner != account.owner {
+      fail Refusal { reason: :family_divided, account: id }
+    }
+  }
+}
+
+// One account in an upload. It replaces all that's stored for the account, apart from its owner.
+pub data Row {
+  id: Id,
+  name: Name,
+  region: Region,
+  workload: Workload,
+  owner: Id? = none,
+  parent: Id? = none,
+  deal_closes: time.Date? = none,
+}
+
+// Returns the accounts to save for an upload, whose rows may be in any order.
+pub fn read_upload(take book: Book, rows: [Row]) -> Book {
+  var uploaded = Book()
+  for row in rows {
+    Row { id, name, region, workload, parent, deal_closes, .. } = row
+    if uploaded.has(id) { fail Refusal { reason: :listed_twice, account: id } }
+    owner = book.get(id)?.owner
+      else row.owner
+      else fail Refusal { reason: :owner_needed, account: id }
+    if row.owner is some(stated) and stated != owner {
+      fail Refusal { reason: :owner_changed, account: id }
+    }
+
+    uploaded[id] = Account { name, region, workload, owner, parent, deal_closes }
+  }
+
+  for id, account in uploaded { book[id] = account }
+  check_families(book)
+  uploaded
+}
