@@ -32,3 +32,13 @@ pub Analyst is verbs.Caller<Text> {
     Analyst { by }
   }
 }
+
+pub check Director { pub readonly by: SignedIn<Text> }
+
+pub Director is verbs.Caller<Text> {
+  checks = ["director"]
+  fn admit(take by: SignedIn<Text>, _given: (), edit _tx: NoDatabase) -> Director {
+    permit(by, [:director])
+    Director { by }
+  }
+}

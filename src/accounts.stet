@@ -4,15 +4,17 @@ import json { Json }
 import time
 import server/http { Request, Response }
 import server/verbs { Verbs }
-import ./access { Analyst, Planner }
+import ./access { Analyst, Director, Planner }
 import ./book { Account, Id, Refusal, Row }
 import ./state { database }
 
 pub fn add_routes(edit router: http.Router<Text>) {
   router.read("GET /accounts", list)
   router.read("GET /accounts/:id", show)
+  router.write("DELETE /accounts/:id", remove)
   router.with(http.Options { max_body: 32 << 20, cpu: 10s }, group => {
     group.write("POST /accounts", upload)
+    group.write("PUT /accounts/:id/parent", acquire)
   })
 }
 
@@ -73,5 +75,37 @@ fn upload(analyst: Analyst, request: Request, sent: Upload) -> Response {
     updated = uploaded.count((id, _) => state.accounts.has(id))
     for id, account in uploaded { state.accounts.put(id, account) }
     http.json_of(200, Uploaded { added: uploaded.size - updated, updated })
+  })
+}
+
+data Acquisition is Json { parent: Id }
+data Acquired is Json { accounts: List<AccountView> }
+
+// An upload can't join two owners' accounts in one family, since one of them has to change owner.
+fn acquire(director: Director, request: Request, id: Id, sent: Acquisition) -> Response {
+  database.write(request, director.by, (state, tx) => {
+    if not state.accounts.has(id) { fail error.not_found() }
+    acquired = book.acquire(state.book(), id, sent.parent, time.date(tx.now)) catch e {
+      return refuse(e)
+    }
+
+    for member, account in acquired { state.accounts.put(member, account) }
+    http.json_of(200, Acquired {
+      accounts: acquired.map((member, account) => view(member, account)),
+    })
+  })
+}
+
+// This is the director's, or an analyst could change an owner by removing the account and
+// uploading it again.
+fn remove(director: Director, request: Request, id: Id) -> Response {
+  database.write(request, director.by, (state, _) => {
+    if not state.accounts.has(id) { fail error.not_found() }
+    if state.accounts.count_by(it => it.parent, id) > 0 {
+      return refuse(Refusal { reason: :has_subsidiaries, account: id })
+    }
+
+    state.accounts.remove(id)
+    http.empty(204)
   })
 }

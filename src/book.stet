@@ -28,15 +28,24 @@ pub data Account {
   deal_closes: time.Date? = none,  // when the earliest open deal is expected to close
 }
 
+pub const closing_days = 30
+
+// An overdue deal is still open, so it may close on any day.
+pub fn Account.is_closing(self, today: time.Date) -> Bool {
+  @deal_closes is some(date) and time.days_between(today, date) <= closing_days
+}
+
 pub type Book = Map<Text, Account>
 
-pub table Reason | status: u16 | message: Str {
-  listed_twice   | 400         | "The upload has this account twice."
-  owner_needed   | 400         | "A new account needs an owner."
-  unknown_parent | 409         | "This account's parent doesn't exist."
-  parent_loop    | 409         | "This account would be its own subsidiary."
-  family_divided | 409         | "This account would have a different owner from its parent."
-  owner_changed  | 409         | "An upload can't change an account's owner."
+pub table Reason   | status: u16 | message: Str {
+  listed_twice     | 400         | "The upload has this account twice."
+  owner_needed     | 400         | "A new account needs an owner."
+  unknown_parent   | 409         | "This account's parent doesn't exist."
+  parent_loop      | 409         | "This account would be its own subsidiary."
+  family_divided   | 409         | "This account would have a different owner from its parent."
+  owner_changed    | 409         | "An upload can't change an account's owner."
+  deal_closing     | 409         | "This account has a deal near closing, so it can't change owner."
+  has_subsidiaries | 409         | "This account has subsidiaries."
 }
 
 // Why a change to the book can't be made, and the account that's at fault.
@@ -106,4 +115,28 @@ pub fn read_upload(take book: Book, rows: [Row]) -> Book {
   for id, account in uploaded { book[id] = account }
   check_families(book)
   uploaded
+}
+
+// Returns the accounts to save when `parent` acquires the account `id`, which goes to its new
+// parent's owner along with its own subsidiaries.
+pub fn acquire(take book: Book, id: Id, parent: Id, today: time.Date) -> Book {
+  require book.has(id)
+
+  owner = book.get(parent)?.owner else fail Refusal { reason: :unknown_parent, account: id }
+  book[id].parent = none
+  tops = top_parents(book)
+  if tops[parent] == id { fail Refusal { reason: :parent_loop, account: id } }
+
+  var acquired = Book()
+  for member, account in book {
+    if tops[member] != id { continue }
+    if account.owner != owner and account.is_closing(today) {
+      fail Refusal { reason: :deal_closing, account: member }
+    }
+
+    acquired[member] = Account { ..account, owner }
+  }
+
+  acquired[id].parent = parent
+  acquired
 }

@@ -46,3 +46,35 @@ test "an upload can't list an account twice" {
 }
 
 expect is_id("ann.lee@example.com") and not ["", "..", "a/b", "a b"].any(id => is_id(id))
+
+fn date(text: Str) -> time.Date { time.Date.read(text) else panic("that's not a date") }
+
+fn is_closing(closes: time.Date?) -> Bool {
+  account = Account { name: "Acme", region: "west", workload: 1, owner: "ann", deal_closes: closes }
+  account.is_closing(date("2027-03-01"))
+}
+
+test "a deal is near closing from 30 days before its date, and while it's overdue" {
+  expect is_closing(date(each("0001-01-01", "2027-02-28", "2027-03-01", "2027-03-31")))
+  expect not is_closing(date("2027-04-01")) and not is_closing(date("9999-12-31"))
+  expect not is_closing(none)
+}
+
+test "an acquired account takes its subsidiaries to its new parent's owner" {
+  var book = acme()
+  book["buyer"] = Account { ..book["top"], owner: "bo" }
+  today = date("2027-03-01")
+  acquired = acquire(book, "mid", "buyer", today)
+  expect Set.of(acquired.keys()) == Set.of(["mid", "leaf"])
+  expect acquired.all((_, account) => account.owner == "bo") and acquired["mid"].parent == "buyer"
+  expect acquire(book, "mid", "leaf", today) fails Refusal { reason: :parent_loop, .. }
+  expect acquire(book, "mid", "nobody", today) fails Refusal { reason: :unknown_parent, .. }
+
+  book["leaf"].deal_closes = today
+  expect acquire(book, "mid", "buyer", today) fails Refusal {
+    reason: :deal_closing,
+    account: "leaf",
+  }
+
+  expect acquire(book, "leaf", "top", today).size == 1  // It keeps its owner.
+}

@@ -1,4 +1,5 @@
 // The stored data, and the rules that every change to it has to pass.
+import time
 import server/saved_state { Tx }
 import server/store
 import ./book { Account, Book, max_accounts }
@@ -68,6 +69,14 @@ pub State is saved_state.Stored {
     })
 
     tx.guard_rule("only the director changes owners", owners_kept or role == :director)
+
+    today = time.date(tx.now)
+    deals_stay = accounts.all_changes(before.accounts, (_, was, now) => match (was, now) {
+      (some(from), some(to)) => from.owner == to.owner or not from.is_closing(today)
+      else => true
+    })
+
+    tx.guard_rule("a deal near closing stays with its representative", deals_stay)
 
     tx.guard_rule(
       "there are at most 50,000 accounts",

@@ -53,3 +53,10 @@ test "only the director changes owners" {
   expect broken_by(user, company(), state => give(edit state, ["top", "sub"], "bo")) == rule
   expect broken_by(user, company(), state => state.accounts.remove("sub")) == rule
 }
+
+test "a deal near closing stays with its representative" {
+  var before = company()
+  _ = before.accounts.update("sub", sub => { sub.deal_closes = time.date(Moment.epoch()) })
+  expect broken_by("director", before, state => give(edit state, ["top", "sub"], "bo"))
+    == "a deal near closing stays with its representative"
+}
