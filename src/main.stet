@@ -10,12 +10,14 @@ import server/http
 import server/members
 import server/saved_state
 import ./accounts
+import ./staging
 import ./state { admin_role, database }
 import ./users
 
 fn add_routes(edit router: http.Router<Text>) {
   users.add_routes(edit router)
   accounts.add_routes(edit router)
+  staging.add_routes(edit router)
   router.health("/healthz", () => true)
 }
 

@@ -38,11 +38,21 @@ const first_upload = """
   ]}
   """
 
-// Adds a user in each role, and uploads the accounts above.
+// Cy is leaving, and Di is new.
+const new_roster = """
+  \{"representatives": [
+    \{"id": "ann", "name": "Ann", "regions": ["west"], "target": 45},
+    \{"id": "bo", "name": "Bo", "regions": ["west"], "target": 20},
+    \{"id": "di", "name": "Di", "regions": ["west", "east"], "target": 25}
+  ]}
+  """
+
+// Adds a user in each role, and uploads the accounts and the roster above.
 fn set_up() -> Team {
   admin = log_in("admin")
   analyst = hire(admin, "alma", "analyst")
   expect analyst.post("/accounts", first_upload).int_at("added") == 6
+  expect analyst.put("/roster", new_roster).status() == 204
   Team {
     admin,
     analyst,
@@ -128,5 +138,23 @@ test "the director removes an account once it has no subsidiaries" {
     expect team.director.delete("/accounts/acme-labs").status() == 204
     expect team.director.delete("/accounts/acme").status() == 204
     expect team.director.delete("/accounts/acme").status() == 404
+  })
+}
+
+// ---- The roster
+
+test "an analyst replaces the whole roster, which can't be empty or have someone twice" {
+  with_server(() => {
+    team = set_up()
+    eve = `{"id":"eve","name":"Eve","regions":["west"],"target":90,"tolerance_percent":5}`
+    expect team.manager.put("/roster", new_roster).status() == 403
+    expect team.analyst.put("/roster", `{"representatives":[]}`).text_at("error") == "roster_size"
+    expect team.analyst.put("/roster", "\{\"representatives\":[{eve},{eve}]}").text_at("error")
+      == "listed_twice"
+    expect team.manager.get("/roster").int_at("representatives.2.tolerance_percent") == 10
+
+    only_eve = "\{\"representatives\":[{eve}]}"
+    expect team.analyst.put("/roster", only_eve).status() == 204
+    expect team.manager.get("/roster").body == only_eve
   })
 }

@@ -3,6 +3,7 @@ import time
 import server/saved_state { Tx }
 import server/store
 import ./book { Account, Book, max_accounts }
+import ./roster { Representative, Roster }
 
 pub type Role = analyst | manager | director
 
@@ -22,6 +23,7 @@ pub type State {
   // By member id. The administrator has no row, and so no part in a reshuffle.
   pub users: store.Table<Text, User> = store.Table(),
   pub accounts: store.Table<Text, Account, store.InMemory, AccountIndexes> = store.Table(),
+  pub representatives: store.Table<Text, Representative> = store.Table(),  // the latest roster
 }
 
 pub State is store.Tables
@@ -34,6 +36,13 @@ pub const admin_role = 1
 pub fn State.role_of(self, user_id: Str) -> Role? { @users.get(user_id)?.role }
 
 pub fn State.book(self) -> Book { @accounts.all().to_map() }
+
+pub fn State.roster(self) -> Roster { @representatives.all().to_map() }
+
+// Nobody is leaving until there's a roster.
+fn State.is_leaving(self, id: Str) -> Bool {
+  @representatives.size() > 0 and not @representatives.has(id)
+}
 
 // Whether this account has the same owner as its parent and its subsidiaries. If it doesn't exist,
 // it mustn't have any subsidiaries.
@@ -55,7 +64,7 @@ pub State is saved_state.Stored {
 
   fn rules(before: State, after: State, edit tx: Tx) {
     // A new table won't compile until it's listed here.
-    State { users, accounts } = after
+    State { users, accounts, representatives } = after
     role = before.role_of(tx.user_id)
 
     by_admin = users.all_changes(before.users, (_, _, _) => tx.role >= admin_role)
@@ -72,11 +81,15 @@ pub State is saved_state.Stored {
 
     today = time.date(tx.now)
     deals_stay = accounts.all_changes(before.accounts, (_, was, now) => match (was, now) {
-      (some(from), some(to)) => from.owner == to.owner or not from.is_closing(today)
+      (some(from), some(to)) =>
+        from.owner == to.owner or not from.is_closing(today) or before.is_leaving(from.owner)
       else => true
     })
 
     tx.guard_rule("a deal near closing stays with its representative", deals_stay)
+
+    by_analyst = representatives.all_changes(before.representatives, (_, _, _) => role == :analyst)
+    tx.guard_rule("only an analyst changes the roster", by_analyst)
 
     tx.guard_rule(
       "there are at most 50,000 accounts",

@@ -54,9 +54,30 @@ test "only the director changes owners" {
   expect broken_by(user, company(), state => state.accounts.remove("sub")) == rule
 }
 
-test "a deal near closing stays with its representative" {
+fn enroll(edit state: State, id: Str) {
+  state.representatives.put(id, Representative {
+    name: "Someone",
+    regions: [],
+    target: 1,
+    tolerance_percent: 0,
+  })
+}
+
+test "a deal near closing stays with its representative, unless they're leaving" {
   var before = company()
   _ = before.accounts.update("sub", sub => { sub.deal_closes = time.date(Moment.epoch()) })
-  expect broken_by("director", before, state => give(edit state, ["top", "sub"], "bo"))
-    == "a deal near closing stays with its representative"
+  rule = "a deal near closing stays with its representative"
+  expect broken_by("director", before, state => give(edit state, ["top", "sub"], "bo")) == rule
+
+  enroll(edit before, "bo")
+  expect broken_by("director", before, state => give(edit state, ["top", "sub"], "bo")) == ""
+
+  enroll(edit before, "ann")
+  expect broken_by("director", before, state => give(edit state, ["top", "sub"], "bo")) == rule
+}
+
+test "only an analyst changes the roster" {
+  expect broken_by("analyst", company(), state => enroll(edit state, "bo")) == ""
+  expect broken_by("director", company(), state => enroll(edit state, "bo"))
+    == "only an analyst changes the roster"
 }
