@@ -42,3 +42,13 @@ pub Director is verbs.Caller<Text> {
     Director { by }
   }
 }
+
+pub check Manager { pub readonly by: SignedIn<Text> }
+
+pub Manager is verbs.Caller<Text> {
+  checks = ["manager"]
+  fn admit(take by: SignedIn<Text>, _given: (), edit _tx: NoDatabase) -> Manager {
+    permit(by, [:manager])
+    Manager { by }
+  }
+}

@@ -106,6 +106,7 @@ fn remove(director: Director, request: Request, id: Id) -> Response {
     }
 
     state.accounts.remove(id)
+    _ = state.pins.remove_range(:under(id))
     http.empty(204)
   })
 }

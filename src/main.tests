@@ -63,6 +63,13 @@ fn set_up() -> Team {
 
 fn Team.owner_of(self, id: Str) -> Text { @analyst.get("/accounts/{id}").text_at("owner") }
 
+fn pin(manager: TestClient, account: Str, representative: Str) -> Reply {
+  manager.put(
+    "/accounts/{account}/pin",
+    json.object().put("representative", representative).finish(),
+  )
+}
+
 // ---- Users
 
 test "only the administrator adds users, and they outlast a crash" {
@@ -156,5 +163,39 @@ test "an analyst replaces the whole roster, which can't be empty or have someone
     only_eve = "\{\"representatives\":[{eve}]}"
     expect team.analyst.put("/roster", only_eve).status() == 204
     expect team.manager.get("/roster").body == only_eve
+  })
+}
+
+// ---- Pins
+
+test "each manager has their own pin on an account, and the director can clear them all" {
+  with_server(() => {
+    team = set_up()
+    mia = hire(team.admin, "mia", "manager")
+    expect pin(team.manager, "cog", "ann").status() == 204
+    expect pin(team.manager, "cog", "bo").status() == 204
+    expect pin(mia, "cog", "di").status() == 204
+    expect team.analyst.get("/pins").int_at("pins.size") == 2
+
+    expect mia.delete("/accounts/cog/pin").status() == 204
+    expect mia.delete("/accounts/cog/pin").status() == 404
+    expect mia.delete("/accounts/cog/pins").status() == 403
+    expect mia.get("/pins").body
+      == `{"pins":[{"account":"cog","representative":"bo","manager":"max"}]}`
+
+    expect team.director.delete("/accounts/cog/pins").status() == 204
+    expect mia.get("/pins").int_at("pins.size") == 0
+  })
+}
+
+test "a pin needs a manager, an account and someone on the roster, and goes with its account" {
+  with_server(() => {
+    team = set_up()
+    expect pin(team.analyst, "cog", "bo").status() == 403
+    expect pin(team.manager, "nothing", "bo").status() == 404
+    expect pin(team.manager, "cog", "cy").text_at("error") == "not_on_roster"
+    expect pin(team.manager, "cog", "bo").status() == 204
+    expect team.director.delete("/accounts/cog").status() == 204
+    expect team.manager.get("/pins").int_at("pins.size") == 0
   })
 }

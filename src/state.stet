@@ -2,7 +2,8 @@
 import time
 import server/saved_state { Tx }
 import server/store
-import ./book { Account, Book, max_accounts }
+import ./book { Account, Book, Id, max_accounts }
+import ./pins { max_pins, Pin }
 import ./roster { Representative, Roster }
 
 pub type Role = analyst | manager | director
@@ -24,6 +25,8 @@ pub type State {
   pub users: store.Table<Text, User> = store.Table(),
   pub accounts: store.Table<Text, Account, store.InMemory, AccountIndexes> = store.Table(),
   pub representatives: store.Table<Text, Representative> = store.Table(),  // the latest roster
+  // By account and the manager's member id, so that one manager's pin never replaces another's.
+  pub pins: store.Table<(Text, Text), Id> = store.Table(),
 }
 
 pub State is store.Tables
@@ -38,6 +41,14 @@ pub fn State.role_of(self, user_id: Str) -> Role? { @users.get(user_id)?.role }
 pub fn State.book(self) -> Book { @accounts.all().to_map() }
 
 pub fn State.roster(self) -> Roster { @representatives.all().to_map() }
+
+// In the order of their accounts.
+pub fn State.all_pins(self) -> List<Pin> {
+  @pins.all().to_list().map((((account, user_id), representative)) => {
+    manager = @users.get(user_id) else panic("a pin is removed with its manager")
+    Pin { account, representative, manager: manager.name }
+  })
+}
 
 // Nobody is leaving until there's a roster.
 fn State.is_leaving(self, id: Str) -> Bool {
@@ -64,7 +75,7 @@ pub State is saved_state.Stored {
 
   fn rules(before: State, after: State, edit tx: Tx) {
     // A new table won't compile until it's listed here.
-    State { users, accounts, representatives } = after
+    State { users, accounts, representatives, pins } = after
     role = before.role_of(tx.user_id)
 
     by_admin = users.all_changes(before.users, (_, _, _) => tx.role >= admin_role)
@@ -90,6 +101,24 @@ pub State is saved_state.Stored {
 
     by_analyst = representatives.all_changes(before.representatives, (_, _, _) => role == :analyst)
     tx.guard_rule("only an analyst changes the roster", by_analyst)
+
+    own_pins = pins.all_changes(before.pins, ((account, manager), _, now) => {
+      now is none or (role == :manager and manager == tx.user_id and accounts.has(account))
+    })
+
+    tx.guard_rule("a manager pins real accounts, in their own name", own_pins)
+
+    no_stray_pins = accounts.all_changes(before.accounts, (id, _, now) => {
+      now is not none or pins.count_under(id) == 0
+    })
+
+    tx.guard_rule("a pin is removed with its account", no_stray_pins)
+
+    tx.guard_rule(
+      "there are at most 50,000 pins",
+      pins.size() <= max_pins,
+      message: "There can be at most 50,000 pins.",
+    )
 
     tx.guard_rule(
       "there are at most 50,000 accounts",

@@ -81,3 +81,18 @@ test "only an analyst changes the roster" {
   expect broken_by("director", company(), state => enroll(edit state, "bo"))
     == "only an analyst changes the roster"
 }
+
+test "a manager pins real accounts, in their own name" {
+  rule = "a manager pins real accounts, in their own name"
+  expect broken_by("manager", company(), state => state.pins.put(("sub", "manager"), "bo")) == ""
+  expect broken_by("manager", company(), state => state.pins.put(("sub", "other"), "bo")) == rule
+  expect broken_by("manager", company(), state => state.pins.put(("gone", "manager"), "bo")) == rule
+  expect broken_by("analyst", company(), state => state.pins.put(("sub", "analyst"), "bo")) == rule
+}
+
+test "a pin is removed with its account" {
+  var before = company()
+  before.pins.put(("sub", "manager"), "bo")
+  expect broken_by("director", before, state => state.accounts.remove("sub"))
+    == "a pin is removed with its account"
+}
