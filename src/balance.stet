@@ -14,14 +14,30 @@ pub data Family {
 
 pub data Goal { target: Int, band: Band }
 
-// About how many moves the search may weigh. It then stops with the best answer that it has.
-const max_effort = 300_000_000
+// About how many moves a search may weigh. It then stops with the best answer that it has.
+const max_effort = 200_000_000
+
+const usual_steps = 4  // See `Goal.cost`.
 
 // Returns the representative for each family, who is one of its choices.
 pub fn assign(families: [Family], goals: [Goal]) -> List<Size> {
   var search = Search(families, goals)
   search.make_single_moves()
-  search.holders
+  var spread = copy search
+  search.make_double_moves()
+  if search.score().cost == 0 { return search.holders }
+
+  // Spare work may have to pass through several regions to reach someone who has room. Aiming at
+  // the exact targets in fine steps spreads it that far. The usual measure then undoes the moves
+  // that weren't worth making.
+  exact_goals =
+    goals.map(goal => Goal { ..goal, band: Band { low: goal.target, high: goal.target } })
+  spread.aim_at(exact_goals, steps: 200)
+  spread.make_single_moves()
+  spread.aim_at(goals, usual_steps)
+  spread.make_single_moves()
+  spread.make_double_moves()
+  if spread.score() < search.score() { spread.holders } else { search.holders }
 }
 
 fn Family.may_go_to(self, person: Size) -> Bool {
@@ -61,10 +77,10 @@ fn is_worth_more(a: Move, b: Move) -> Bool { a.effect.worth() > b.effect.worth()
 
 type Search {
   families: [Family],
-  goals: [Goal],
+  goals: List<Goal>,
   holders: List<Size>,  // by family
   loads: List<Int>,     // by representative
-  steps: Int = 4,
+  steps: Int = usual_steps,
   effort_left: Int = max_effort,
 }
 
@@ -72,7 +88,7 @@ type Search {
 fn Search.new(families: [Family], goals: [Goal]) -> Search {
   var search = Search {
     families,
-    goals,
+    goals: copy goals,
     holders: List.filled(families.size, Size(0)),
     loads: List.filled(goals.size, 0),
   }
@@ -100,6 +116,12 @@ fn Search.new(families: [Family], goals: [Goal]) -> Search {
   search
 }
 
+fn Search.aim_at(edit self, goals: [Goal], steps: Int) {
+  @goals = copy goals
+  @steps = steps
+  @effort_left = max_effort
+}
+
 fn Search.place(edit self, family: Size, person: Size) {
   @holders[family] = person
   @loads[person] += @families[family].workload
@@ -113,6 +135,15 @@ fn Search.move(edit self, family: Size, to: Size) {
 fn Search.cost_of_adding(self, person: Size, workload: Int) -> Int {
   (goal, load) = (@goals[person], @loads[person])
   goal.cost(load + workload, @steps) - goal.cost(load, @steps)
+}
+
+fn Search.cost_of(self, person: Size) -> Int { @goals[person].cost(@loads[person], @steps) }
+
+fn Search.score(self) -> Effect {
+  var total = Effect {}
+  for person in 0..@goals.size { total.cost += @cost_of(person) }
+  for index, family in @families { total.moved += family.moved_with(@holders[index]) }
+  total
 }
 
 // Returns the best move for this family, even if it doesn't help, or none if it can't move.
@@ -160,5 +191,74 @@ fn Search.make_single_moves(edit self) {
         queue.push(move, is_worth_more)
       }
     }
+  }
+}
+
+// One representative takes a family and gives up another. That's a swap if `outgoing` goes to
+// whoever had `incoming`, and otherwise a relay.
+data DoubleMove { incoming: Size, outgoing: Size, to: Size, effect: Effect }
+
+// Returns the most helpful double move through `middle`, of those that touch someone who is off
+// their target or that give `middle` a family back.
+fn Search.best_double_move(edit self, middle: Size) -> DoubleMove? {
+  @effort_left -= @families.size
+  var exits = List<Move>()
+  for index in 0..@families.size {
+    if @holders[index] == middle and @best_move(index) is some(exit) { exits.push(exit) }
+  }
+
+  is_near_a_miss = @cost_of(middle) > 0 or exits.any(exit => @cost_of(exit.to) > 0)
+  var best: DoubleMove? = none
+  for incoming, family in @families {
+    if @effort_left <= 0 { break }
+    from = @holders[incoming]
+    if from == middle or not family.may_go_to(middle) { continue }
+    if not is_near_a_miss and @cost_of(from) == 0 and family.owner != middle { continue }
+
+    @effort_left -= 4 * exits.size
+    for exit in exits {
+      for to in [exit.to, from] {
+        if not @families[exit.family].may_go_to(to) { continue }
+        effect = @effect_of_double(incoming, exit.family, to)
+        if effect < (best?.effect else Effect {}) {
+          best = DoubleMove { incoming, outgoing: exit.family, to, effect }
+        }
+      }
+    }
+  }
+
+  best
+}
+
+fn Search.effect_of_double(self, incoming: Size, outgoing: Size, to: Size) -> Effect {
+  (from, middle) = (@holders[incoming], @holders[outgoing])
+  (taken, given) = (@families[incoming], @families[outgoing])
+  cost_at_ends = if to == from {
+    @cost_of_adding(from, given.workload - taken.workload)
+  } else {
+    @cost_of_adding(from, 0 - taken.workload) + @cost_of_adding(to, given.workload)
+  }
+
+  Effect {
+    cost: cost_at_ends + @cost_of_adding(middle, taken.workload - given.workload),
+    moved: taken.moved_with(middle)
+      - taken.moved_with(from)
+      + given.moved_with(to)
+      - given.moved_with(middle),
+  }
+}
+
+// Makes swaps and relays, and any single moves that they lead to, until none helps.
+fn Search.make_double_moves(edit self) {
+  while @effort_left > 0 {
+    before = @score()
+    for middle in 0..@goals.size {
+      double = @best_double_move(middle) else continue
+      @move(double.incoming, middle)
+      @move(double.outgoing, double.to)
+    }
+
+    @make_single_moves()
+    if @score() == before { return }
   }
 }

@@ -1,3 +1,5 @@
+import random
+
 fn family(workload: Int, owner: Size?, choices: [Size], accounts: Int = 1) -> Family {
   Family { workload, accounts, owner, choices: Frozen.of(copy choices) }
 }
@@ -37,6 +39,28 @@ test "if there's too much work or too little, the miss is shared" {
   expect (loads[0] - loads[1]).abs() <= 50
 }
 
+test "two families are swapped if neither can move alone" {
+  families = [family(7, 0, [0, 1]), family(5, 0, [0]), family(5, 1, [0, 1]), family(3, 1, [1])]
+  expect assign(families, exact([10, 10])) == [1, 0, 0, 1]
+}
+
+test "work is relayed through someone who covers two regions" {
+  families = [family(10, 0, [0]), family(10, 0, [0, 1]), family(10, 1, [1, 2])]
+  expect assign(families, exact([10, 10, 10])) == [0, 1, 2]
+}
+
+test "work crosses several regions to reach someone who has room" {
+  var families = List<Family>()
+  for owner, count in [130, 105, 105, 95, 95] {
+    families.append(List.filled(count, family(1, owner, [owner, owner + 1])))
+  }
+
+  families.append(List.filled(70, family(1, 5, [5])))
+  goals = List.filled(6, Goal { target: 100, band: Band { low: 95, high: 105 } })
+  loads = loads_of(families, goals, assign(families, goals))
+  expect loads.all(load => 95 <= load <= 105)
+}
+
 // A small problem, for three representatives.
 type Person = Size where it < 3
 type Small = Int where 0 <= it <= 20
@@ -59,4 +83,57 @@ test "if the owners meet the targets and may stay, nothing moves" (drawn: List<D
   families = drawn.map(one => Drawn { ..one, owner: one.choice }.family())
   owners: List<Size> = drawn.map(one => Size(one.choice))
   expect assign(families, exact(loads_of(families, exact([0, 0, 0]), owners))) == owners
+}
+
+// Tries every assignment, and returns the fewest moves among those that meet all of the targets.
+fn fewest_moves(families: [Family], goals: [Goal]) -> Int? {
+  var fewest: Int? = none
+  for code in 0..goals.size.pow(families.size) {
+    holders = List.filled_by(families.size, i => Size(code / goals.size.pow(i) % goals.size))
+    if meets_targets(families, goals, holders) {
+      moves = moves_in(families, holders)
+      fewest = min(moves, fewest else moves)
+    }
+  }
+
+  fewest
+}
+
+fn meets_targets(families: [Family], goals: [Goal], holders: [Size]) -> Bool {
+  for person, load in loads_of(families, goals, holders) {
+    if load < goals[person].band.low or load > goals[person].band.high { return false }
+  }
+
+  true
+}
+
+fn moves_in(families: [Family], holders: [Size]) -> Int {
+  var moves = 0
+  for index, one in families {
+    if one.owner != holders[index] { moves += one.accounts }
+  }
+
+  moves
+}
+
+// A few large families are the hardest kind of problem for a local search.
+test "on small problems, the search is close to the best of all assignments" {
+  var rng = random.new(1), solvable = 0, solved = 0, moves = 0, best_moves = 0
+  for _ in 0..200 {
+    families = List.filled_by(7, _ => family(5 + rng.below(20), Size(rng.below(3)), [0, 1, 2]))
+    target = families.sum(one => one.workload) / 3
+    band = Band { low: target - target / 10, high: target + target / 10 }
+    goals = List.filled(3, Goal { target, band })
+    fewest = fewest_moves(families, goals) else continue
+    solvable += 1
+
+    holders = assign(families, goals)
+    if not meets_targets(families, goals, holders) { continue }
+    solved += 1
+    moves += moves_in(families, holders)
+    best_moves += fewest
+  }
+
+  expect solvable >= 100 and solved * 100 >= solvable * 95
+  expect moves * 100 <= best_moves * 115
 }
