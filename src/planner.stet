@@ -1,0 +1,130 @@
+// Decides who may have each family, has ./balance choose among them, and checks its answer.
+import time
+import ./balance { Family, Goal }
+import ./book { Book, Id, top_parents }
+import ./pins { Pin }
+import ./roster { Roster }
+
+// All that a proposal is made from. Each pin's account is in the book.
+pub data Inputs { book: Book, roster: Roster, pins: List<Pin>, today: time.Date }
+
+// The proposed owner of each account.
+pub type Owners = Map<Text, Id>
+
+// Returns a new owner for every account. The roster can't be empty.
+pub fn propose(inputs: Inputs) -> Owners {
+  require not inputs.roster.is_empty()
+  claim every id, _ in inputs.book { result.get(id) is some(owner) and inputs.roster.has(owner) }
+  claim every id, account in inputs.book {
+    if account.parent is some(parent) { result.get(parent) == result.get(id) }
+  }
+
+  claim every id, account in inputs.book {
+    if account.is_closing(inputs.today) and inputs.roster.has(account.owner) {
+      result.get(id) == account.owner
+    }
+  }
+
+  owners = search(inputs)
+  if not is_safe(inputs, owners) { panic("the search broke a rule") }
+  owners
+}
+
+fn is_safe(inputs: Inputs, owners: Owners) -> Bool {
+  inputs.book.all((id, account) => {
+    owner = owners.get(id) else return false
+    must_stay = account.is_closing(inputs.today) and inputs.roster.has(account.owner)
+    is_apart = account.parent is some(parent) and owners.get(parent) != owner
+    inputs.roster.has(owner) and not is_apart and (owner == account.owner or not must_stay)
+  })
+}
+
+// What decides where a family may go. Its region and its owner are its top parent's.
+pub data Profile {
+  region: Text,
+  owner: Text,
+  workload: Int = 0,
+  accounts: Int = 0,
+  is_held: Bool = false,  // by a deal near closing, whose representative isn't leaving
+  pinned_to: Set<Text> = Set(),
+}
+
+pub data Families {
+  top_of: Map<Text, Text>,       // by account
+  profiles: Map<Text, Profile>,  // by top parent
+}
+
+pub fn families_of(inputs: Inputs) -> Families {
+  top_of = top_parents(inputs.book) catch _ { panic("every stored account has a top parent") }
+  var profiles = Map<Text, Profile>()
+  for id, account in inputs.book {
+    top = inputs.book[top_of[id]]
+    edit profile =
+      profiles.get_or_insert_by(top_of[id], () => Profile { region: top.region, owner: top.owner })
+    profile.workload += account.workload
+    profile.accounts += 1
+    if account.is_closing(inputs.today) and inputs.roster.has(account.owner) {
+      profile.is_held = true
+    }
+  }
+
+  for pin in inputs.pins {
+    profiles[top_of[pin.account]].pinned_to.add(pin.representative)
+  }
+
+  Families { top_of, profiles }
+}
+
+// The roster, with each person numbered by their place in it.
+type Team {
+  numbers: Map<Text, Size>,
+  everyone: Frozen<List<Size>>,
+  by_region: Map<Text, Frozen<List<Size>>>,
+}
+
+fn Team.new(roster: Roster) -> Team {
+  var numbers = Map<Text, Size>(), by_region = Map<Text, List<Size>>()
+  for id, person in roster {
+    number = numbers.size
+    numbers[id] = number
+    for region in Set.of(person.regions) { by_region.get_or_insert(region, []).push(number) }
+  }
+
+  Team {
+    everyone: Frozen.of(numbers.values()),
+    numbers,
+    by_region: Map.of_pairs(by_region.map((region, people) => (region, Frozen.of(people)))),
+  }
+}
+
+// A deal near closing comes first, then pins, and then regions. Someone has to own a family in a
+// region that nobody covers, so anyone may be pinned to it.
+fn Team.choices_for(self, family: Profile) -> Frozen<List<Size>> {
+  if family.is_held { return Frozen.of([@numbers[family.owner]]) }
+
+  covering = @by_region.get(family.region)
+  eligible = covering else @everyone
+  pinned =
+    family.pinned_to.filter_map(id => @numbers.get(id)).filter(number => eligible.has(number))
+  if not pinned.is_empty() { return Frozen.of(pinned.sorted()) }
+  if covering is none and @numbers.get(family.owner) is some(owner) { return Frozen.of([owner]) }
+  eligible
+}
+
+fn search(inputs: Inputs) -> Owners {
+  Families { top_of, profiles } = families_of(inputs)
+  team = Team(inputs.roster)
+  goals = inputs.roster.map((_, person) => Goal { target: person.target, band: person.band() })
+  families = profiles.map((_, profile) => Family {
+    workload: profile.workload,
+    accounts: profile.accounts,
+    owner: team.numbers.get(profile.owner),
+    choices: team.choices_for(profile),
+  })
+
+  (people, holders) = (inputs.roster.keys(), balance.assign(families, goals))
+  var owners = Owners()
+  for index, top in profiles.keys() { owners[top] = people[holders[index]] }
+  for id, top in top_of { owners[id] = owners[top] }
+  owners
+}

@@ -1,0 +1,75 @@
+import ./samples { account, company, Drawn, person, pin }
+
+test "subsidiaries travel with their parent, whose region is the one that counts" {
+  accounts = [
+    ("top", account("cy")),
+    ("sub", account("cy", "top", "east")),
+    ("leaf", account("cy", "sub", "east")),
+  ]
+  owners = propose(company(accounts, [("ann", person(10)), ("bo", person(20, ["east"]))]))
+  expect owners.values() == ["ann", "ann", "ann"]
+}
+
+test "a subsidiary's deal holds its family against targets, regions and pins" {
+  people = [("ann", person(0, ["east"])), ("bo", person(20))]
+  (days, owner) = each((-5, "ann"), (30, "ann"), (31, "bo"))
+  accounts = [("top", account("ann")), ("sub", account("ann", "top", closes_in: days))]
+  expect propose(company(accounts, people, [pin("top", "bo")]))["top"] == owner
+}
+
+test "a deal doesn't hold a leaver's account" {
+  expect propose(company([("a", account("cy", closes_in: 1))], [("bo", person(10))]))["a"] == "bo"
+}
+
+test "a pin on a subsidiary takes its family, whatever the targets" {
+  accounts = [("top", account("ann")), ("sub", account("ann", "top"))]
+  people = [("ann", person(20)), ("bo", person(0))]
+  expect propose(company(accounts, people, [pin("sub", "bo")])).values() == ["bo", "bo"]
+}
+
+test "if pins disagree, the family goes to whichever of those people it suits" {
+  people = [("ann", person(10)), ("bo", person(0)), ("cy", person(10))]
+  pins = [pin("a", "bo"), pin("a", "cy")]
+  expect propose(company([("a", account("ann"))], people, pins))["a"] == "cy"
+}
+
+test "a pin to someone who is leaving, or who covers other regions, isn't followed" {
+  people = [("ann", person(10)), ("bo", person(10, ["east"]))]
+  expect propose(company([("a", account("ann"))], people, [pin("a", each("bo", "cy"))]))["a"]
+    == "ann"
+}
+
+test "in a region that nobody covers, an account stays unless it's pinned or its owner leaves" {
+  accounts = ["ann", "ann", "cy"].map(owner => account(owner, region: "north"))
+  named = [("stays", accounts[0]), ("pinned", accounts[1]), ("left", accounts[2])]
+  inputs = company(named, [("ann", person(0)), ("bo", person(30))], [pin("pinned", "bo")])
+  expect propose(inputs).values() == ["ann", "bo", "bo"]
+}
+
+test "the check refuses a missing owner, a leaver, a divided family and a moved deal" {
+  accounts = [
+    ("top", account("ann")),
+    ("sub", account("ann", "top")),
+    ("deal", account("ann", closes_in: 1)),
+  ]
+  inputs = company(accounts, [("ann", person(10)), ("bo", person(10))])
+  expect is_safe(inputs, Map.of_pairs([("top", "bo"), ("sub", "bo"), ("deal", "ann")]))
+  expect not is_safe(inputs, Map.of_pairs([("top", "bo"), ("sub", "bo")]))
+  expect not is_safe(inputs, Map.of_pairs([("top", "cy"), ("sub", "cy"), ("deal", "ann")]))
+  expect not is_safe(inputs, Map.of_pairs([("top", "ann"), ("sub", "bo"), ("deal", "ann")]))
+  expect not is_safe(inputs, Map.of_pairs([("top", "bo"), ("sub", "bo"), ("deal", "bo")]))
+}
+
+test "any company gets a proposal, and no family moves out of a region that someone covers" (
+  drawn: Drawn,
+) {
+  inputs = drawn.inputs()
+  owners = propose(inputs)
+  expect owners.size == inputs.book.size
+  for id, top in inputs.book {
+    is_covered = inputs.roster.any((_, one) => one.regions.has(top.region))
+    if top.parent is none and owners[id] != top.owner and is_covered {
+      expect inputs.roster[owners[id]].regions.has(top.region)
+    }
+  }
+}

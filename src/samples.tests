@@ -1,0 +1,89 @@
+// Small companies for the tests of planning, written by hand or generated.
+import time
+import ./book { Account, Book, Id }
+import ./pins { Pin }
+import ./planner { Inputs }
+import ./roster { Representative, Roster }
+
+pub fn in_days(days: Int) -> time.Date { time.date(Moment.epoch() + 24h * (20_000 + days)) }
+
+pub fn account(
+  owner: Id,
+  parent: Id? = none,
+  region: Str = "west",
+  closes_in: Int? = none,
+) -> Account {
+  Account {
+    name: "Acme",
+    region,
+    workload: 10,
+    owner,
+    parent,
+    deal_closes: closes_in.map(days => in_days(days)),
+  }
+}
+
+pub fn person(target: Int, regions: [Str] = ["west"]) -> Representative {
+  Representative {
+    name: "Someone",
+    regions: regions.map(region => copy region),
+    target,
+    tolerance_percent: 10,
+  }
+}
+
+pub fn pin(account: Id, representative: Id) -> Pin {
+  Pin { account, representative, manager: "max" }
+}
+
+pub fn company(
+  accounts: [(Str, Account)],
+  people: [(Str, Representative)],
+  pins: [Pin] = [],
+) -> Inputs {
+  Inputs {
+    book: Map.of(accounts, ((id, one)) => (copy id, one)),
+    roster: Map.of(people, ((id, one)) => (copy id, one)),
+    pins: copy pins,
+    today: in_days(0),
+  }
+}
+
+// There are few names and regions, so that they often collide.
+pub type Who = ann | bo | cy | di
+pub type Area = west | east | north
+pub type Small = Int where 0 <= it <= 40
+
+pub data DrawnAccount {
+  owner: Who,
+  area: Area,
+  workload: Small,
+  parent: Small?,
+  closes_in: Small?,
+  pins: [Who?; 2],
+}
+
+pub data DrawnPerson { who: Who, areas: [Area?; 2], target: Small }
+pub data Drawn { accounts: List<DrawnAccount>, first: DrawnPerson, others: List<DrawnPerson> }
+
+pub fn Drawn.inputs(self) -> Inputs {
+  var book = Book(), roster = Roster(), pins = List<Pin>()
+  for index, drawn in @accounts {
+    parent: Id? = if index > 0 and drawn.parent is some(n) { "a{n % index}" } else { none }
+    owner: Id = if parent is some(id) { book[id].owner } else { drawn.owner.name }
+    book["a{index}"] = Account {
+      ..account(owner, parent, drawn.area.name, drawn.closes_in),
+      workload: drawn.workload,
+    }
+
+    for who in drawn.pins {
+      if who is some(pinned) { pins.push(pin("a{index}", pinned.name)) }
+    }
+  }
+
+  for drawn in @others + [@first] {
+    roster[drawn.who.name] = person(drawn.target, drawn.areas.filter_map(area => area?.name))
+  }
+
+  Inputs { book, roster, pins, today: in_days(0) }
+}
