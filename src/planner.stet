@@ -1,7 +1,7 @@
 // Decides who may have each family, has ./balance choose among them, and checks its answer.
 import time
 import ./balance { Family, Goal }
-import ./book { Book, Id, top_parents }
+import ./book { Book, Id, Region, top_parents }
 import ./pins { Pin }
 import ./roster { Roster }
 
@@ -41,7 +41,7 @@ fn is_safe(inputs: Inputs, owners: Owners) -> Bool {
 
 // What decides where a family may go. Its region and its owner are its top parent's.
 pub data Profile {
-  region: Text,
+  region: Region,
   owner: Text,
   workload: Int = 0,
   accounts: Int = 0,

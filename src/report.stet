@@ -1,0 +1,132 @@
+// What a proposal tells the director. It's worked out from the proposed owners, and takes nothing
+// on trust from the search that found them.
+import ./book { Book }
+import ./pins { Pin }
+import ./planner { families_of, Inputs, Owners, Profile }
+import ./roster { Representative, Roster }
+
+pub data Report {
+  pin_conflicts: List<PinConflict>,
+  unmet_targets: List<Load>,
+  outside_region: List<Text>,  // top parents whose proposed owner doesn't cover their region
+  leaving: List<Text>,
+  workloads: List<Load>,
+}
+
+pub fn report_on(inputs: Inputs, owners: Owners) -> Report {
+  claim every pin in inputs.pins {
+    if owners.get(pin.account) != pin.representative {
+      any conflict in result.pin_conflicts { conflict.pin == pin }
+    }
+  }
+
+  claim every id, person in inputs.roster {
+    if is_missed(person, workload_of(id, inputs.book, owners)) {
+      any load in result.unmet_targets { load.representative == id }
+    }
+  }
+
+  claim every load in result.unmet_targets {
+    load.proposed == workload_of(load.representative, inputs.book, owners)
+      and inputs.roster.get(load.representative) is some(person)
+      and is_missed(person, load.proposed)
+  }
+
+  workloads = loads(inputs.book, inputs.roster, owners)
+  current_owners = Set.of(inputs.book.map((_, account) => account.owner))
+  Report {
+    pin_conflicts: pin_conflicts(inputs, owners),
+    unmet_targets: workloads.filter(load => not load.is_met),
+    outside_region: outside_region(inputs, owners),
+    leaving: current_owners.keys().filter(id => not inputs.roster.has(id)).sorted(),
+    workloads,
+  }
+}
+
+// ---- Workloads
+
+pub data Load {
+  representative: Text,
+  target: Int,
+  tolerance_percent: Int,
+  current: Int,
+  proposed: Int,
+  is_met: Bool,
+}
+
+spec fn workload_of(representative: Text, book: Book, owners: Owners) -> Int {
+  book.entry_list()
+    .sum(entry => if owners.get(entry.key) == representative { entry.value.workload } else { 0 })
+}
+
+spec fn is_missed(person: Representative, workload: Int) -> Bool {
+  100 * workload > person.target * (100 + person.tolerance_percent)
+    or 100 * workload < person.target * (100 - person.tolerance_percent)
+}
+
+// Adds up the workload of each owner's accounts.
+fn totals(book: Book, owners: Owners) -> Map<Text, Int> {
+  claim every id: Text { (result.get(id) else 0) == workload_of(id, book, owners) }
+
+  var sums = Map<Text, Int>()
+  for entry in book.entry_list() {
+    sums.get_or_insert(owners[entry.key], 0) += entry.value.workload
+  }
+
+  sums
+}
+
+fn loads(book: Book, roster: Roster, owners: Owners) -> List<Load> {
+  before = totals(book, Map.of_pairs(book.map((id, account) => (id, account.owner))))
+  after = totals(book, owners)
+  roster.map((id, person) => {
+    (band, proposed) = (person.band(), after.get(id) else 0)
+    Load {
+      representative: id,
+      target: person.target,
+      tolerance_percent: person.tolerance_percent,
+      current: before.get(id) else 0,
+      proposed,
+      is_met: band.low <= proposed <= band.high,
+    }
+  })
+}
+
+// ---- Pins and regions
+
+pub type Cause = not_on_roster | deal_closing | outside_region | pins_disagree
+
+// `owner` is who gets the account. That may be the pin's choice, if another pin asked otherwise.
+pub data PinConflict { pin: Pin, cause: Cause, family: Text, owner: Text }
+
+// Returns each pin that isn't followed, or that disagrees with another on the same family.
+fn pin_conflicts(inputs: Inputs, owners: Owners) -> List<PinConflict> {
+  families = families_of(inputs)
+  covered = Set.of(inputs.roster.values().flat_map(person => person.regions))
+  inputs.pins.filter_map(pin => {
+    (owner, top) = (owners[pin.account], families.top_of[pin.account])
+    family = families.profiles[top]
+    if owner == pin.representative and family.pinned_to.size == 1 { return none }
+    cause = cause_of(pin, family, inputs.roster, covered.has(family.region))
+    PinConflict { pin, cause, family: top, owner }
+  })
+}
+
+fn cause_of(pin: Pin, family: Profile, roster: Roster, is_region_covered: Bool) -> Cause {
+  person = roster.get(pin.representative) else return :not_on_roster
+  if family.is_held {
+    if pin.representative == family.owner { :pins_disagree } else { :deal_closing }
+  } else if is_region_covered and not person.regions.has(family.region) {
+    :outside_region
+  } else {
+    :pins_disagree
+  }
+}
+
+fn outside_region(inputs: Inputs, owners: Owners) -> List<Text> {
+  inputs.book.filter_map((id, account) => {
+    is_outside =
+      account.parent is none and not inputs.roster[owners[id]].regions.has(account.region)
+    if is_outside { id } else { none }
+  })
+}
