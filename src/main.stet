@@ -10,6 +10,7 @@ import server/http
 import server/members
 import server/saved_state
 import ./accounts
+import ./proposals
 import ./staging
 import ./state { admin_role, database }
 import ./users
@@ -18,6 +19,7 @@ fn add_routes(edit router: http.Router<Text>) {
   users.add_routes(edit router)
   accounts.add_routes(edit router)
   staging.add_routes(edit router)
+  proposals.add_routes(edit router)
   router.health("/healthz", () => true)
 }
 

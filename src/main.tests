@@ -70,6 +70,9 @@ fn pin(manager: TestClient, account: Str, representative: Str) -> Reply {
   )
 }
 
+// Makes a proposal, and returns its path.
+fn Team.propose(self) -> Text { "/proposals/{@analyst.post("/proposals", "").text_at("id")}" }
+
 // ---- Users
 
 test "only the administrator adds users, and they outlast a crash" {
@@ -197,5 +200,69 @@ test "a pin needs a manager, an account and someone on the roster, and goes with
     expect pin(team.manager, "cog", "bo").status() == 204
     expect team.director.delete("/accounts/cog").status() == 204
     expect team.manager.get("/pins").int_at("pins.size") == 0
+  })
+}
+
+// ---- Proposals
+
+test "a proposal meets the targets with the fewest moves, and changes no owner" {
+  with_server(() => {
+    team = set_up()
+    path = team.propose()
+    proposal = team.director.get(path)
+    expect proposal.text_at("status") == "open" and proposal.text_at("made_by") == "alma"
+    expect proposal.int_at("unmet_targets.size") == 0 and proposal.json_at("leaving") == `["cy"]`
+
+    moves = team.director.get("{path}/moves")
+    expect proposal.int_at("moved_accounts") == 2 and moves.int_at("moves.size") == 2
+    expect moves.json_at("moves.0")
+      == `{"account":"cog","name":"Cog","workload":15,"deal_closes":"2027-04-02","from":"ann","to":"di"}`
+    expect moves.text_at("moves.1.account") == "echo" and moves.text_at("moves.1.to") == "di"
+    expect team.owner_of("cog") == "ann" and team.owner_of("echo") == "cy"
+  })
+}
+
+test "a manager pins accounts and runs it again" {
+  with_server(() => {
+    team = set_up()
+    first = team.propose()
+    expect pin(team.manager, "cog", "ann").status() == 204
+    expect pin(team.manager, "bolt", "bo").status() == 204
+
+    second = team.manager.post("/proposals", "")
+    expect second.status() == 201 and second.int_at("pin_conflicts.size") == 1
+    expect second.text_at("pin_conflicts.0.cause") == "deal_closing"
+    expect not team.manager.get("/proposals/{second.text_at("id")}/moves").contains("cog")
+
+    listed = team.director.get("/proposals")
+    expect listed.text_at("proposals.0.status") == "open"
+      and listed.text_at("proposals.1.status") == "stale"
+    expect team.analyst.delete(first).status() == 204 and team.analyst.get(first).status() == 404
+  })
+}
+
+test "a proposal goes stale when the accounts or the roster change, but not if they're just sent again" {
+  with_server(() => {
+    team = set_up()
+    path = team.propose()
+    expect team.analyst.post("/accounts", first_upload).status() == 200
+    expect team.analyst.put("/roster", new_roster).status() == 204
+    expect team.analyst.get(path).text_at("status") == "open"
+
+    expect team.analyst.put("/roster", new_roster.replace("45", "46")).status() == 204
+    expect team.analyst.get(path).text_at("status") == "stale"
+
+    again = team.propose()
+    expect team.analyst.post("/accounts", first_upload.replace("15,", "16,")).status() == 200
+    expect team.analyst.get(again).text_at("status") == "stale"
+  })
+}
+
+test "a proposal needs a roster, though not any accounts" {
+  with_server(() => {
+    analyst = hire(log_in("admin"), "alma", "analyst")
+    expect analyst.post("/proposals", "").text_at("error") == "no_roster"
+    expect analyst.put("/roster", new_roster).status() == 204
+    expect analyst.post("/proposals", "").int_at("unmet_targets.size") == 3
   })
 }

@@ -3,12 +3,26 @@ import time
 import server/saved_state { Tx }
 import server/store
 import ./book { Account, Book, Id, max_accounts }
+import ./moves { Move }
 import ./pins { max_pins, Pin }
+import ./report { Report }
 import ./roster { Representative, Roster }
 
 pub type Role = analyst | manager | director
 
 pub data User { name: Text, role: Role }
+
+pub data Proposal {
+  revision: Int,  // the State's, as of the inputs that it was made from
+  made_by: Text,
+  made_at: Moment,
+  moved_accounts: Int,
+  report: Report,
+}
+
+pub type Status = open | stale
+
+const max_unaccepted = 100
 
 pub data AccountIndexes { owner: store.Index<Text>, parent: store.Index<Text> }
 
@@ -27,6 +41,10 @@ pub type State {
   pub representatives: store.Table<Text, Representative> = store.Table(),  // the latest roster
   // By account and the manager's member id, so that one manager's pin never replaces another's.
   pub pins: store.Table<(Text, Text), Id> = store.Table(),
+  pub proposals: store.Table<Text, Proposal> = store.Table(),
+  pub moves: store.Table<Text, List<Move>> = store.Table(),  // by proposal
+  // Counts the changes to accounts, the roster and pins.
+  pub readonly revision: Int = 0,
 }
 
 pub State is store.Tables
@@ -37,6 +55,10 @@ pub const database = saved_state.Database<State>.new()
 pub const admin_role = 1
 
 pub fn State.role_of(self, user_id: Str) -> Role? { @users.get(user_id)?.role }
+
+pub fn State.name_of(self, user_id: Str) -> Text {
+  @users.get(user_id)?.name else panic("only a user gets this far")
+}
 
 pub fn State.book(self) -> Book { @accounts.all().to_map() }
 
@@ -53,6 +75,22 @@ pub fn State.all_pins(self) -> List<Pin> {
 // Nobody is leaving until there's a roster.
 fn State.is_leaving(self, id: Str) -> Bool {
   @representatives.size() > 0 and not @representatives.has(id)
+}
+
+fn State.must_stay(self, account: Account, today: time.Date) -> Bool {
+  account.is_closing(today) and not @is_leaving(account.owner)
+}
+
+// A proposal goes stale when its inputs change, or when a deal that it would move comes near
+// closing.
+pub fn State.status_of(self, id: Str, today: time.Date) -> Status {
+  revision =
+    @proposals.read(id, proposal => proposal.revision) else panic("there's no such proposal")
+  if revision != @revision { return :stale }
+
+  moves_a_deal = @moves.read(id, moves => moves.any(move => @must_stay(move.account, today)))
+    else panic("every proposal has its moves")
+  if moves_a_deal { :stale } else { :open }
 }
 
 // Whether this account has the same owner as its parent and its subsidiaries. If it doesn't exist,
@@ -73,9 +111,16 @@ fn State.is_with_family(self, id: Str) -> Bool {
 pub State is saved_state.Stored {
   keeps_members = true
 
+  fn add_to_change(before: State, edit after: State, edit _tx: Tx) {
+    has_same_inputs = after.accounts.all_changes(before.accounts, (_, _, _) => false)
+      and after.representatives.all_changes(before.representatives, (_, _, _) => false)
+      and after.pins.all_changes(before.pins, (_, _, _) => false)
+    if not has_same_inputs { after.revision += 1 }
+  }
+
   fn rules(before: State, after: State, edit tx: Tx) {
     // A new table won't compile until it's listed here.
-    State { users, accounts, representatives, pins } = after
+    State { users, accounts, representatives, pins, proposals, moves, revision: _ } = after
     role = before.role_of(tx.user_id)
 
     by_admin = users.all_changes(before.users, (_, _, _) => tx.role >= admin_role)
@@ -92,8 +137,7 @@ pub State is saved_state.Stored {
 
     today = time.date(tx.now)
     deals_stay = accounts.all_changes(before.accounts, (_, was, now) => match (was, now) {
-      (some(from), some(to)) =>
-        from.owner == to.owner or not from.is_closing(today) or before.is_leaving(from.owner)
+      (some(from), some(to)) => from.owner == to.owner or not before.must_stay(from, today)
       else => true
     })
 
@@ -113,6 +157,16 @@ pub State is saved_state.Stored {
     })
 
     tx.guard_rule("a pin is removed with its account", no_stray_pins)
+
+    moves_are_fixed =
+      moves.all_changes(before.moves, (id, _, _) => proposals.has(id) != before.proposals.has(id))
+    tx.guard_rule("a proposal's moves never change", moves_are_fixed)
+
+    tx.guard_rule(
+      "at most 100 proposals are unaccepted",
+      proposals.size() <= max_unaccepted,
+      message: "There are 100 unaccepted proposals. Delete one first.",
+    )
 
     tx.guard_rule(
       "there are at most 50,000 pins",

@@ -96,3 +96,44 @@ test "a pin is removed with its account" {
   expect broken_by("director", before, state => state.accounts.remove("sub"))
     == "a pin is removed with its account"
 }
+
+fn add_proposal(edit state: State, id: Str) {
+  report = Report {
+    pin_conflicts: [],
+    unmet_targets: [],
+    outside_region: [],
+    leaving: [],
+    workloads: [],
+  }
+
+  state.proposals.insert(id, Proposal {
+    revision: 0,
+    made_by: "analyst",
+    made_at: Moment.epoch(),
+    moved_accounts: 2,
+    report,
+  })
+
+  state.moves.insert(id, state.book()
+    .map((moved, account) => Move { id: moved, account, to: "bo" }))
+}
+
+test "a proposal's moves never change" {
+  var before = company()
+  add_proposal(edit before, "p")
+  expect broken_by("analyst", before, state => state.moves.put("p", []))
+    == "a proposal's moves never change"
+}
+
+test "at most 100 proposals are unaccepted" {
+  expect broken_by(
+    "analyst",
+    company(),
+    state => for n in 0..100 { add_proposal(edit state, "{n}") },
+  ) == ""
+  expect broken_by(
+    "analyst",
+    company(),
+    state => for n in 0..101 { add_proposal(edit state, "{n}") },
+  ) != ""
+}

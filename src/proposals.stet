@@ -1,0 +1,124 @@
+// The routes that make and show proposals.
+import error
+import format
+import json { Json }
+import time
+import server/http { Created, Reply, Request, Response }
+import server/verbs { Verbs }
+import ./access { Analyst, Planner }
+import ./book { Account }
+import ./moves { Move, moves_to }
+import ./planner { Inputs }
+import ./report { Report, report_on }
+import ./state { database, Proposal, State, Status }
+
+pub fn add_routes(edit router: http.Router<Text>) {
+  router.write("DELETE /proposals/:id", discard)
+  router.with(http.Options { cpu: 60s, time_limit: 120s }, group => {
+    group.write("POST /proposals", propose)
+    group.read("GET /proposals", list)
+    group.read("GET /proposals/:id", show)
+    group.read("GET /proposals/:id/moves", list_moves)
+  })
+}
+
+data Summary { id: Text, status: Status, made_by: Text, made_at: Moment, moved_accounts: Int }
+
+data ProposalView is Json { summary: format.Flat<Summary>, report: format.Flat<Report> }
+
+fn summary_of(state: State, id: Str, proposal: Proposal, now: Moment) -> Summary {
+  Proposal { made_by, made_at, moved_accounts, .. } = proposal
+  Summary { id, status: state.status_of(id, time.date(now)), made_by, made_at, moved_accounts }
+}
+
+fn view(state: State, id: Str, now: Moment) -> ProposalView {
+  proposal = error.found(state.proposals.get(id))
+  ProposalView {
+    summary: format.Flat(summary_of(state, id, proposal, now)),
+    report: format.Flat(proposal.report),
+  }
+}
+
+data Plan { revision: Int, report: Report, moves: List<Move> }
+
+fn plan(state: State, today: time.Date) -> Plan {
+  inputs = Inputs { book: state.book(), roster: state.roster(), pins: state.all_pins(), today }
+  if inputs.roster.is_empty() {
+    fail error.conflict("upload a roster first", code: "no_roster")
+  }
+
+  owners = planner.propose(inputs)
+  Plan {
+    revision: state.revision,
+    report: report_on(inputs, owners),
+    moves: moves_to(owners, inputs.book),
+  }
+}
+
+// The search can take seconds, so it runs before the change, where it holds up no other writer.
+// If one of those changes its inputs meanwhile, the proposal is saved as stale.
+fn propose(caller: Planner, request: Request) -> Response {
+  today = time.date(Clock.now())
+  planned = database.read(request, state => plan(state, today))
+  database.write(request, caller.by, (state, tx) => {
+    id = tx.new_id()
+    state.moves.insert(id, planned.moves)
+    state.proposals.insert(id, Proposal {
+      revision: planned.revision,
+      made_by: state.name_of(tx.user_id),
+      made_at: tx.now,
+      moved_accounts: planned.moves.size,
+      report: planned.report,
+    })
+
+    Created(view(state, id, tx.now)).respond()
+  })
+}
+
+fn show(_: Planner, request: Request, id: Str) -> ProposalView {
+  now = Clock.now()
+  database.read(request, state => view(state, id, now))
+}
+
+data ProposalList is Json { proposals: List<Summary> }
+
+fn list(_: Planner, request: Request) -> ProposalList {
+  now = Clock.now()
+  database.read(request, state => {
+    newest_first = state.proposals.all().reversed()
+    ProposalList {
+      proposals: newest_first.map(row => summary_of(state, row.key(), row.value(), now)),
+    }
+  })
+}
+
+pub data MoveView is Json {
+  account: Text,
+  name: Text,
+  workload: Int,
+  deal_closes: time.Date?,
+  from: Text,
+  to: Text,
+}
+
+pub fn view_moves(moves: [Move]) -> List<MoveView> {
+  moves.map(move => {
+    Account { name, workload, deal_closes, owner, .. } = move.account
+    MoveView { account: move.id, name, workload, deal_closes, from: owner, to: move.to }
+  })
+}
+
+data MoveList is Json { moves: List<MoveView> }
+
+fn list_moves(_: Planner, request: Request, id: Str) -> MoveList {
+  database.read(request, state => MoveList { moves: view_moves(error.found(state.moves.get(id))) })
+}
+
+fn discard(analyst: Analyst, request: Request, id: Str) -> Response {
+  database.write(request, analyst.by, (state, _) => {
+    if not state.proposals.has(id) { fail error.not_found() }
+    state.proposals.remove(id)
+    state.moves.remove(id)
+    http.empty(204)
+  })
+}
