@@ -1,16 +1,16 @@
-// The routes that make and show proposals.
+// The routes that make, show and accept proposals.
 import error
 import format
 import json { Json }
 import time
 import server/http { Created, Reply, Request, Response }
 import server/verbs { Verbs }
-import ./access { Analyst, Planner }
+import ./access { Analyst, Director, Planner }
 import ./book { Account }
 import ./moves { Move, moves_to }
 import ./planner { Inputs }
-import ./report { Report, report_on }
-import ./state { database, Proposal, State, Status }
+import ./report { Report, report_on, Warnings }
+import ./state { Acceptance, database, Proposal, State, Status }
 
 pub fn add_routes(edit router: http.Router<Text>) {
   router.write("DELETE /proposals/:id", discard)
@@ -19,16 +19,31 @@ pub fn add_routes(edit router: http.Router<Text>) {
     group.read("GET /proposals", list)
     group.read("GET /proposals/:id", show)
     group.read("GET /proposals/:id/moves", list_moves)
+    group.write("POST /proposals/:id/accept", accept)
   })
 }
 
-data Summary { id: Text, status: Status, made_by: Text, made_at: Moment, moved_accounts: Int }
+data Summary {
+  id: Text,
+  status: Status,
+  made_by: Text,
+  made_at: Moment,
+  moved_accounts: Int,
+  accepted: Acceptance?,
+}
 
 data ProposalView is Json { summary: format.Flat<Summary>, report: format.Flat<Report> }
 
 fn summary_of(state: State, id: Str, proposal: Proposal, now: Moment) -> Summary {
-  Proposal { made_by, made_at, moved_accounts, .. } = proposal
-  Summary { id, status: state.status_of(id, time.date(now)), made_by, made_at, moved_accounts }
+  Proposal { made_by, made_at, moved_accounts, accepted, .. } = proposal
+  Summary {
+    id,
+    status: state.status_of(id, time.date(now)),
+    made_by,
+    made_at,
+    moved_accounts,
+    accepted,
+  }
 }
 
 fn view(state: State, id: Str, now: Moment) -> ProposalView {
@@ -115,10 +130,43 @@ fn list_moves(_: Planner, request: Request, id: Str) -> MoveList {
 }
 
 fn discard(analyst: Analyst, request: Request, id: Str) -> Response {
-  database.write(request, analyst.by, (state, _) => {
+  database.write(request, analyst.by, (state, tx) => {
     if not state.proposals.has(id) { fail error.not_found() }
+    if state.status_of(id, time.date(tx.now)) is :accepted { fail already_accepted() }
     state.proposals.remove(id)
     state.moves.remove(id)
     http.empty(204)
+  })
+}
+
+fn already_accepted() -> error.Error {
+  error.conflict("the proposal has been accepted", code: "already_accepted")
+}
+
+fn accept(director: Director, request: Request, id: Str, acknowledged: Warnings) -> Response {
+  database.write(request, director.by, (state, tx) => {
+    proposal = error.found(state.proposals.get(id))
+    match state.status_of(id, time.date(tx.now)) {
+      :open => {}
+      :accepted => fail already_accepted()
+      :stale => fail error.conflict("the proposal is out of date, so make a new one", code: "stale")
+    }
+
+    if acknowledged != proposal.report.warnings() {
+      fail error.conflict(
+        "read the proposal, and state how many pin_conflicts and unmet_targets it has",
+        code: "not_acknowledged",
+      )
+    }
+
+    for move in state.moves.get(id) else panic("every proposal has its moves") {
+      state.accounts.put(move.id, Account { ..move.account, owner: move.to })
+    }
+
+    // The pins were for this reshuffle, and would otherwise bind next year's.
+    _ = state.pins.remove_range(:all)
+    accepted = Acceptance { by: state.name_of(tx.user_id), at: tx.now, acknowledged }
+    state.proposals.put(id, Proposal { ..proposal, accepted })
+    http.json_of(200, view(state, id, tx.now))
   })
 }

@@ -1,5 +1,6 @@
 // What a proposal tells the director. It's worked out from the proposed owners, and takes nothing
 // on trust from the search that found them.
+import json { Json }
 import ./book { Book }
 import ./pins { Pin }
 import ./planner { families_of, Inputs, Owners, Profile }
@@ -11,6 +12,14 @@ pub data Report {
   outside_region: List<Text>,  // top parents whose proposed owner doesn't cover their region
   leaving: List<Text>,
   workloads: List<Load>,
+}
+
+// How many of each kind of warning a report has. The director states these to accept it.
+pub data Warnings { pin_conflicts: Int = 0, unmet_targets: Int = 0 }
+pub Warnings is Json
+
+pub fn Report.warnings(self) -> Warnings {
+  Warnings { pin_conflicts: @pin_conflicts.size, unmet_targets: @unmet_targets.size }
 }
 
 pub fn report_on(inputs: Inputs, owners: Owners) -> Report {

@@ -5,7 +5,7 @@ import server/store
 import ./book { Account, Book, Id, max_accounts }
 import ./moves { Move }
 import ./pins { max_pins, Pin }
-import ./report { Report }
+import ./report { Report, Warnings }
 import ./roster { Representative, Roster }
 
 pub type Role = analyst | manager | director
@@ -18,11 +18,22 @@ pub data Proposal {
   made_at: Moment,
   moved_accounts: Int,
   report: Report,
+  accepted: Acceptance? = none,
 }
 
-pub type Status = open | stale
+pub data Acceptance { by: Text, at: Moment, acknowledged: Warnings }
+
+pub type Status = open | stale | accepted
 
 const max_unaccepted = 100
+
+pub data ProposalIndexes { status: store.Index<Text> }
+
+pub ProposalIndexes is store.Indexes<Text, Proposal> {
+  fn add_keys(edit self, _id: Text, proposal: Proposal) {
+    @status.add(if proposal.accepted is none { "unaccepted" } else { "accepted" })
+  }
+}
 
 pub data AccountIndexes { owner: store.Index<Text>, parent: store.Index<Text> }
 
@@ -41,7 +52,7 @@ pub type State {
   pub representatives: store.Table<Text, Representative> = store.Table(),  // the latest roster
   // By account and the manager's member id, so that one manager's pin never replaces another's.
   pub pins: store.Table<(Text, Text), Id> = store.Table(),
-  pub proposals: store.Table<Text, Proposal> = store.Table(),
+  pub proposals: store.Table<Text, Proposal, store.InMemory, ProposalIndexes> = store.Table(),
   pub moves: store.Table<Text, List<Move>> = store.Table(),  // by proposal
   // Counts the changes to accounts, the roster and pins.
   pub readonly revision: Int = 0,
@@ -84,8 +95,11 @@ fn State.must_stay(self, account: Account, today: time.Date) -> Bool {
 // A proposal goes stale when its inputs change, or when a deal that it would move comes near
 // closing.
 pub fn State.status_of(self, id: Str, today: time.Date) -> Status {
-  revision =
-    @proposals.read(id, proposal => proposal.revision) else panic("there's no such proposal")
+  (revision, is_accepted) = @proposals.read(
+    id,
+    found => (found.revision, found.accepted is not none),
+  ) else panic("there's no such proposal")
+  if is_accepted { return :accepted }
   if revision != @revision { return :stale }
 
   moves_a_deal = @moves.read(id, moves => moves.any(move => @must_stay(move.account, today)))
@@ -106,6 +120,11 @@ fn State.is_with_family(self, id: Str) -> Bool {
   }
 
   true
+}
+
+fn State.has_made_moves(self, proposal: Str) -> Bool {
+  @moves.read(proposal, moves => moves.all(move => @accounts.get(move.id)?.owner == move.to))
+    == true
 }
 
 pub State is saved_state.Stored {
@@ -162,9 +181,26 @@ pub State is saved_state.Stored {
       moves.all_changes(before.moves, (id, _, _) => proposals.has(id) != before.proposals.has(id))
     tx.guard_rule("a proposal's moves never change", moves_are_fixed)
 
+    accepted_fairly = proposals.all_changes(before.proposals, (id, was, now) => {
+      acceptance = now?.accepted else return true
+      role == :director
+        and was is some(shown)
+        and before.status_of(id, today) is :open
+        and acceptance.acknowledged == shown.report.warnings()
+        and after.has_made_moves(id)
+    })
+
+    tx.guard_rule(
+      "the director accepts a whole, open proposal, knowing its warnings",
+      accepted_fairly,
+    )
+
+    history_is_kept = proposals.all_old_rows(before.proposals, was => was.accepted is none)
+    tx.guard_rule("an accepted proposal is kept as it is", history_is_kept)
+
     tx.guard_rule(
       "at most 100 proposals are unaccepted",
-      proposals.size() <= max_unaccepted,
+      proposals.count_by(it => it.status, "unaccepted") <= max_unaccepted,
       message: "There are 100 unaccepted proposals. Delete one first.",
     )
 

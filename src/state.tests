@@ -137,3 +137,34 @@ test "at most 100 proposals are unaccepted" {
     state => for n in 0..101 { add_proposal(edit state, "{n}") },
   ) != ""
 }
+
+fn mark_accepted(edit state: State, acknowledged: Warnings = Warnings {}) {
+  _ = state.proposals.update("p", proposal => {
+    proposal.accepted = Acceptance { by: "director", at: Moment.epoch(), acknowledged }
+  })
+}
+
+test "the director accepts a whole, open proposal, knowing its warnings" {
+  rule = "the director accepts a whole, open proposal, knowing its warnings"
+  var before = company()
+  add_proposal(edit before, "p")
+  expect broken_by("director", before, state => mark_accepted(edit state)) == rule
+
+  give(edit before, ["top", "sub"], "bo")
+  expect broken_by("director", before, state => mark_accepted(edit state)) == ""
+  expect broken_by("analyst", before, state => mark_accepted(edit state)) == rule
+  expect broken_by("director", before, state => mark_accepted(edit state, Warnings {
+    unmet_targets: 1,
+  })) == rule
+
+  before.revision += 1
+  expect broken_by("director", before, state => mark_accepted(edit state)) == rule
+}
+
+test "an accepted proposal is kept as it is" {
+  var before = company()
+  add_proposal(edit before, "p")
+  mark_accepted(edit before)
+  expect broken_by("director", before, state => state.proposals.remove("p"))
+    == "an accepted proposal is kept as it is"
+}
