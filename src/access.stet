@@ -5,11 +5,13 @@ import server/http { SignedIn }
 import server/verbs { NoDatabase }
 import ./state { database, Role }
 
+fn not_allowed() -> error.Error {
+  error.forbidden("your role doesn't allow that", code: "not_allowed")
+}
+
 fn permit(by: SignedIn<Text>, roles: [Role]) {
   is_allowed = database.state().role_of(by.id) is some(role) and roles.has(role)
-  if not is_allowed {
-    fail error.forbidden("your role doesn't allow that", code: "not_allowed")
-  }
+  if not is_allowed { fail not_allowed() }
 }
 
 // Anyone who takes part in planning a reshuffle, and so may read all of it.
@@ -50,5 +52,16 @@ pub Manager is verbs.Caller<Text> {
   fn admit(take by: SignedIn<Text>, _given: (), edit _tx: NoDatabase) -> Manager {
     permit(by, [:manager])
     Manager { by }
+  }
+}
+
+// They may read their own handovers, and nothing else. `id` is theirs on the roster.
+pub check Representative { pub readonly id: Text }
+
+pub Representative is verbs.Caller<Text> {
+  checks = ["representative"]
+  fn admit(take by: SignedIn<Text>, _given: (), edit _tx: NoDatabase) -> Representative {
+    id = database.state().users.get(by.id)?.roster_id else fail not_allowed()
+    Representative { id }
   }
 }

@@ -16,7 +16,8 @@ fn log_in(name: Str) -> TestClient {
 }
 
 fn add_user(admin: TestClient, name: Str, role: Str) -> Reply {
-  user = json.object().put("name", name).put("password", "{name} password").put("role", role)
+  var user = json.object().put("name", name).put("password", "{name} password").put("role", role)
+  if role == "representative" { user = user.put("roster_id", name) }
   admin.post("/users", user.finish())
 }
 
@@ -361,5 +362,44 @@ test "whatever fails, an acceptance is saved whole or not at all, and can be sen
     expect team.owner_of("cog") == if is_accepted { "di" } else { "ann" }
     expect team.owner_of("echo") == if is_accepted { "di" } else { "cy" }
     expect director.post("{path}/accept", `{}`).status() == 200 and team.owner_of("cog") == "di"
+  })
+}
+
+// ---- Handovers
+
+test "acceptance gives everyone a handover list, including a leaver and someone with no changes" {
+  with_server(() => {
+    team = set_up()
+    path = team.propose()
+    expect team.manager.get("{path}/handovers").text_at("error") == "not_accepted"
+    expect team.accept(path).status() == 200
+
+    all = team.manager.get("{path}/handovers")
+    expect all.int_at("handovers.size") == 4
+    for index, (who, gives, takes) in [("ann", 1, 0), ("bo", 0, 0), ("di", 0, 2), ("cy", 1, 0)] {
+      one = team.manager.get("{path}/handovers/{who}")
+      expect one.body == all.json_at("handovers.{index}")
+      expect one.int_at("hands_over.size") == gives and one.int_at("takes_on.size") == takes
+    }
+
+    expect all.text_at("handovers.3.hands_over.0.deal_closes") == "2027-03-02"
+    expect team.manager.get("{path}/handovers/nobody").status() == 404
+  })
+}
+
+test "a representative sees only their own handovers, once they're accepted" {
+  with_server(() => {
+    team = set_up()
+    (cy, path) = (hire(team.admin, "cy", "representative"), team.propose())
+    expect cy.get("/me/handovers").int_at("handovers.size") == 0
+    expect team.accept(path).status() == 200
+
+    own = cy.get("/me/handovers")
+    expect own.text_at("handovers.0.hands_over.0.account") == "echo" and not own.contains("Cog")
+    expect cy.get("{path}/handovers/ann").status() == 403
+    expect team.manager.get("/me/handovers").status() == 403
+
+    spy = `{"name":"spy","password":"a long password","role":"manager","roster_id":"cy"}`
+    expect team.admin.post("/users", spy).text_at("error") == "bad_roster_id"
   })
 }

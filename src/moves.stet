@@ -1,4 +1,4 @@
-// The changes of owner that a proposal makes.
+// The changes of owner that a proposal makes, and what they mean for each representative.
 import ./book { Account, Book, Id }
 import ./planner { Owners }
 
@@ -19,4 +19,25 @@ pub fn moves_to(owners: Owners, book: Book) -> List<Move> {
   book.filter_map((id, account) => {
     if owners[id] == account.owner { none } else { Move { id, account, to: owners[id] } }
   })
+}
+
+pub data Handover { hands_over: List<Move> = [], takes_on: List<Move> = [] }
+
+// Returns a handover for everyone on the roster, even an empty one, and for each leaver.
+pub fn handovers_for(roster: [Text], moves: [Move]) -> Map<Text, Handover> {
+  claim every person in roster { result.has(person) }
+  claim every move in moves { result.has(move.account.owner) and result.has(move.to) }
+  claim every person, handover in result {
+    handover.hands_over == moves.filter(move => move.account.owner == person)
+      and handover.takes_on == moves.filter(move => move.to == person)
+  }
+
+  var handovers = Map<Text, Handover>()
+  for person in roster { handovers[person] = Handover {} }
+  for move in moves {
+    handovers.get_or_insert(move.account.owner, Handover {}).hands_over.push(move)
+    handovers.get_or_insert(move.to, Handover {}).takes_on.push(move)
+  }
+
+  handovers
 }

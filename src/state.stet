@@ -8,9 +8,10 @@ import ./pins { max_pins, Pin }
 import ./report { Report, Warnings }
 import ./roster { Representative, Roster }
 
-pub type Role = analyst | manager | director
+pub type Role = analyst | manager | director | representative
 
-pub data User { name: Text, role: Role }
+// `roster_id` is what accounts and rosters call a representative.
+pub data User { name: Text, role: Role, roster_id: Id? = none }
 
 pub data Proposal {
   revision: Int,  // the State's, as of the inputs that it was made from

@@ -1,8 +1,10 @@
 // Logging in, and the administrator's routes. Nobody signs up by themselves.
+import error
 import json { Json }
 import server/http { Anyone, Created, NoLimit, Reply, Request, Response, SignedIn, Staff }
 import server/members
 import server/verbs { Verbs }
+import ./book { Id }
 import ./state { database, Role, User }
 
 pub fn add_routes(edit router: http.Router<Text>) {
@@ -24,14 +26,25 @@ fn log_out(caller: SignedIn<Text>, request: Request) -> Response {
   members.log_out(request, caller, database)
 }
 
-data NewUser is Json { name: Text, password: Text, role: Role }
-data UserView is Json { id: Text, name: Text, role: Role }
+data NewUser is Json { name: Text, password: Text, role: Role, roster_id: Id? = none }
+data UserView is Json { id: Text, name: Text, role: Role, roster_id: Text? }
+
+fn view(id: Str, user: User) -> UserView {
+  UserView { id, name: user.name, role: user.role, roster_id: user.roster_id }
+}
 
 fn add(admin: Staff<Text>, request: Request, new: NewUser) -> Response {
+  error.check(
+    (new.role is :representative) == (new.roster_id is not none),
+    "a representative needs a roster_id, and nobody else has one",
+    "bad_roster_id",
+  )
+
   password = members.hash_password(new.password, database)
   database.write(request, admin, (state, tx) => {
     member = members.add_account(edit tx, new.name, password, database)
-    state.users.insert(member.id, User { name: member.name, role: new.role })
-    Created(UserView { id: member.id, name: member.name, role: new.role }).respond()
+    user = User { name: member.name, role: new.role, roster_id: new.roster_id }
+    state.users.insert(member.id, user)
+    Created(view(member.id, user)).respond()
   })
 }
