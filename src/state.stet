@@ -45,6 +45,12 @@ pub AccountIndexes is store.Indexes<Text, Account> {
   }
 }
 
+pub data PinIndexes { manager: store.Index<Text> }
+
+pub PinIndexes is store.Indexes<(Text, Text), Id> {
+  fn add_keys(edit self, key: (Text, Text), _representative: Id) { @manager.add(key.1) }
+}
+
 // One server holds one company's data.
 pub type State {
   // By member id. The administrator has no row, and so no part in a reshuffle.
@@ -52,7 +58,7 @@ pub type State {
   pub accounts: store.Table<Text, Account, store.InMemory, AccountIndexes> = store.Table(),
   pub representatives: store.Table<Text, Representative> = store.Table(),  // the latest roster
   // By account and the manager's member id, so that one manager's pin never replaces another's.
-  pub pins: store.Table<(Text, Text), Id> = store.Table(),
+  pub pins: store.Table<(Text, Text), Id, store.InMemory, PinIndexes> = store.Table(),
   pub proposals: store.Table<Text, Proposal, store.InMemory, ProposalIndexes> = store.Table(),
   pub moves: store.Table<Text, List<Move>> = store.Table(),  // by proposal
   // Counts the changes to accounts, the roster and pins.
@@ -177,6 +183,12 @@ pub State is saved_state.Stored {
     })
 
     tx.guard_rule("a pin is removed with its account", no_stray_pins)
+
+    no_ownerless_pins = users.all_changes(before.users, (id, _, now) => {
+      now is not none or pins.count_by(it => it.manager, id) == 0
+    })
+
+    tx.guard_rule("a pin is removed with its manager", no_ownerless_pins)
 
     moves_are_fixed =
       moves.all_changes(before.moves, (id, _, _) => proposals.has(id) != before.proposals.has(id))

@@ -90,11 +90,13 @@ test "a manager pins real accounts, in their own name" {
   expect broken_by("analyst", company(), state => state.pins.put(("sub", "analyst"), "bo")) == rule
 }
 
-test "a pin is removed with its account" {
+test "a pin is removed with its account, and with its manager" {
   var before = company()
   before.pins.put(("sub", "manager"), "bo")
   expect broken_by("director", before, state => state.accounts.remove("sub"))
     == "a pin is removed with its account"
+  expect broken_by("admin", before, state => state.users.remove("manager"))
+    == "a pin is removed with its manager"
 }
 
 fn add_proposal(edit state: State, id: Str) {
