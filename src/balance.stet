@@ -17,7 +17,7 @@ pub data Goal { target: Int, band: Band }
 // About how many moves a search may weigh. It then stops with the best answer that it has.
 const max_effort = 200_000_000
 
-const usual_steps = 4  // See `Goal.cost`.
+const usual_steps = 20  // See `Goal.cost`.
 
 // Returns the representative for each family, who is one of its choices.
 pub fn assign(families: [Family], goals: [Goal]) -> List<Size> {

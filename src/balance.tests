@@ -36,7 +36,7 @@ test "if there's too much work or too little, the miss is shared" {
   families = List.filled(count, family(5, 0, [0, 1]))
   goals = exact([100, 100])
   loads = loads_of(families, goals, assign(families, goals))
-  expect (loads[0] - loads[1]).abs() <= 50
+  expect (loads[0] - loads[1]).abs() <= 10
 }
 
 test "two families are swapped if neither can move alone" {
