@@ -11,7 +11,9 @@ import ./state { database, Role, User }
 pub fn add_routes(edit router: http.Router<Text>) {
   router.write("POST /logout", log_out)
   router.read("GET /users", list)
-  router.write("DELETE /users/:id", remove)
+
+  // A manager may have many thousands of pins to remove.
+  router.with(http.Options { cpu: 10s }, group => group.write("DELETE /users/:id", remove))
 
   // These hash a password, so they get a longer time limit.
   router.with(members.slow, group => {
