@@ -14,3 +14,19 @@
 4. Conflicting pins and unmet workload targets are always reported before acceptance.
 5. Only the director changes owners, and accepting a proposal makes exactly the moves that it showed, all at once.
 6. Every account that a proposal moves is on the handover lists of both its old and its new representative.
+
+## Other rules
+- A deal near closing outranks a pin, and both outrank the targets. A deal also outranks the regions, but a pin doesn't.
+- A pin or a deal on any account of a family applies to the whole family.
+- If pins on one family disagree, all of them are reported, and the family goes to whichever eligible pinned person suits the targets best.
+- A pin has to name someone on the roster. If a later roster drops them, the pin is reported and not followed.
+- A family in a region that nobody covers stays with its owner, unless it's pinned or the owner is leaving. It's listed in `outside_region`, as is one that a deal holds with someone who no longer covers it. That list needs no acknowledgement.
+- Meeting targets comes before moving few accounts. If they can't all be met, the miss is shared among those who could take the work, in steps of 5% of a target. That can put someone just off their target to relieve someone who is far off theirs.
+- A proposal is stale, and can't be accepted, once any account, the roster or any pin has changed, or a deal that it would move has come near closing.
+- Acceptance clears all pins and keeps the roster. An accepted proposal and its handover lists are kept for good, and show accounts as they were then.
+- An uploaded row replaces the whole account apart from its owner, so leaving out `parent` or `deal_closes` clears it. Accounts that an upload doesn't list are left alone.
+- `deal_closes` is the date of the account's earliest open deal. The analyst clears it once the deal is won or lost.
+- An account's owner needn't be on the roster when it's uploaded. Ids and regions are compared exactly, including their case.
+- An acquisition takes effect at once and makes no handover list. Its reply lists the accounts that were acquired.
+- Removing an account or a manager removes their pins.
+- The administrator takes no part in a reshuffle, but chooses each user's role and first password, and so has to be trusted with all of it. A role can't be changed: remove the user and add them again.
