@@ -129,9 +129,16 @@ fn State.is_with_family(self, id: Str) -> Bool {
   true
 }
 
-fn State.has_made_moves(self, proposal: Str) -> Bool {
-  @moves.read(proposal, moves => moves.all(move => @accounts.get(move.id)?.owner == move.to))
-    == true
+// Whether each account that the proposal moves was as it showed, and has only got its new owner,
+// and no other account was added, edited or removed.
+fn State.has_made_just_moves(self, before: State, proposal: Str) -> Bool {
+  before.moves.read(proposal, moves => {
+    moved = Set.of(moves.map(move => move.id))
+    @accounts.all_changes(before.accounts, (id, _, _) => moved.has(id)) and moves.all(move => {
+      before.accounts.get(move.id) == move.account
+        and @accounts.get(move.id) == Account { ..move.account, owner: move.to }
+    })
+  }) == true
 }
 
 pub State is saved_state.Stored {
@@ -200,7 +207,7 @@ pub State is saved_state.Stored {
         and was is some(shown)
         and before.status_of(id, today) is :open
         and acceptance.acknowledged == shown.report.warnings()
-        and after.has_made_moves(id)
+        and after.has_made_just_moves(before, id)
     })
 
     tx.guard_rule(

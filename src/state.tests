@@ -146,21 +146,65 @@ fn mark_accepted(edit state: State, acknowledged: Warnings = Warnings {}) {
   })
 }
 
-test "the director accepts a whole, open proposal, knowing its warnings" {
-  rule = "the director accepts a whole, open proposal, knowing its warnings"
-  var before = company()
-  add_proposal(edit before, "p")
-  expect broken_by("director", before, state => mark_accepted(edit state)) == rule
+// Accepts the proposal "p", which gives Ann's family to Bo.
+fn accept_p(edit state: State, acknowledged: Warnings = Warnings {}) {
+  give(edit state, ["top", "sub"], "bo")
+  mark_accepted(edit state, acknowledged)
+}
 
-  give(edit before, ["top", "sub"], "bo")
-  expect broken_by("director", before, state => mark_accepted(edit state)) == ""
-  expect broken_by("analyst", before, state => mark_accepted(edit state)) == rule
-  expect broken_by("director", before, state => mark_accepted(edit state, Warnings {
-    unmet_targets: 1,
-  })) == rule
+// Bo is the whole roster, and the proposal leaves his own account, "solo", alone.
+fn company_with_proposal() -> State {
+  var state = company()
+  enroll(edit state, "bo")
+  add_proposal(edit state, "p")
+  state.accounts.insert("solo", account("bo"))
+  state
+}
+
+const fair_acceptance = "the director accepts a whole, open proposal, knowing its warnings"
+
+test "the director accepts a whole, open proposal, knowing its warnings" {
+  var before = company_with_proposal()
+  expect broken_by("director", before, state => accept_p(edit state)) == ""
+  expect broken_by("director", before, state => mark_accepted(edit state)) == fair_acceptance
+  expect broken_by("director", before, state => accept_p(edit state, Warnings { unmet_targets: 1 }))
+    == fair_acceptance
 
   before.revision += 1
-  expect broken_by("director", before, state => mark_accepted(edit state)) == rule
+  expect broken_by("director", before, state => accept_p(edit state)) == fair_acceptance
+}
+
+test "only the director accepts a proposal, even one that moves nothing" {
+  var before = company_with_proposal()
+  give(edit before, ["top", "sub"], "bo")
+  before.moves.put("p", [])
+  expect broken_by("director", before, state => mark_accepted(edit state)) == ""
+  expect broken_by("analyst", before, state => mark_accepted(edit state)) == fair_acceptance
+}
+
+type Extra = other_owner | other_field | moved_field | new_account | removed_account
+
+test "an acceptance changes nothing about the accounts but the owners that it showed" {
+  extra = each(Extra.all)
+  expect broken_by("director", company_with_proposal(), state => {
+    accept_p(edit state)
+    match extra {
+      :other_owner => give(edit state, ["solo"], "cy")
+      :other_field => _ = state.accounts.update("solo", solo => { solo.name = "Renamed" })
+      :moved_field => _ = state.accounts.update("sub", sub => { sub.parent = none })
+      :new_account => state.accounts.insert("new", account("bo"))
+      :removed_account => state.accounts.remove("solo")
+    }
+  }) == fair_acceptance
+}
+
+test "an acceptance can't put back an account as it was when the proposal was made" {
+  var before = company_with_proposal()
+  _ = before.accounts.update("sub", sub => { sub.name = "Renamed" })
+  expect broken_by("director", before, state => {
+    accept_p(edit state)
+    state.accounts.put("sub", account("bo", "top"))
+  }) == fair_acceptance
 }
 
 test "an accepted proposal is kept as it is" {
