@@ -189,7 +189,8 @@ pub State is saved_state.Stored {
       now is not none or pins.count_under(id) == 0
     })
 
-    tx.guard_rule("a pin is removed with its account", no_stray_pins)
+    kept_pins = tx.keeps_rule("a pin is removed with its account", no_stray_pins)
+    proved require kept_pins
 
     no_ownerless_pins = users.all_changes(before.users, (id, _, now) => {
       now is not none or pins.count_by(it => it.manager, id) == 0
@@ -199,7 +200,36 @@ pub State is saved_state.Stored {
 
     moves_are_fixed =
       moves.all_changes(before.moves, (id, _, _) => proposals.has(id) != before.proposals.has(id))
-    tx.guard_rule("a proposal's moves never change", moves_are_fixed)
+    kept_moves = tx.keeps_rule("a proposal's moves never change", moves_are_fixed)
+    proved require kept_moves
+
+    proposals_are_fixed = proposals.all_changes(
+      before.proposals,
+      (_, was, now) => match (was, now) {
+        (some(shown), some(saved)) => saved == Proposal { ..shown, accepted: saved.accepted }
+        else => true
+      },
+    )
+
+    kept_proposals = tx.keeps_rule("a proposal only changes by being accepted", proposals_are_fixed)
+    proved require kept_proposals
+
+    have_their_moves = proposals.all_changes(before.proposals, (id, was, now) => {
+      is_edit = was is not none and now is not none
+      is_edit or now?.moved_accounts == moves.read(id, list => Int(list.size))
+    })
+
+    kept_both = tx.keeps_rule("a proposal is saved and removed with its moves", have_their_moves)
+    proved require kept_both
+
+    // One with a later revision would become open by itself, for inputs that it never saw.
+    from_the_past = proposals.all_new_values(
+      before.proposals,
+      proposal => proposal.revision,
+      revision => revision <= before.revision,
+    )
+
+    tx.guard_rule("a proposal is made from inputs that were already saved", from_the_past)
 
     accepted_fairly = proposals.all_changes(before.proposals, (id, was, now) => {
       acceptance = now?.accepted else return true
@@ -216,7 +246,8 @@ pub State is saved_state.Stored {
     )
 
     history_is_kept = proposals.all_old_rows(before.proposals, was => was.accepted is none)
-    tx.guard_rule("an accepted proposal is kept as it is", history_is_kept)
+    kept_history = tx.keeps_rule("an accepted proposal is kept as it is", history_is_kept)
+    proved require kept_history
 
     tx.guard_rule(
       "at most 100 proposals are unaccepted",

@@ -127,6 +127,46 @@ test "a proposal's moves never change" {
     == "a proposal's moves never change"
 }
 
+type Rewrite = revision | report | count
+
+test "a proposal isn't rewritten, before its acceptance or along with it" {
+  (rewrite, is_accepted) = (each(Rewrite.all), each(false, true))
+  expect broken_by("director", company_with_proposal(), state => {
+    if is_accepted { accept_p(edit state) }
+    _ = state.proposals.update("p", proposal => match rewrite {
+      :revision => proposal.revision -= 1
+      :report => proposal.report.leaving.push("someone")
+      :count => proposal.moved_accounts = 0
+    })
+  }) == "a proposal only changes by being accepted"
+}
+
+test "a proposal is saved and removed with its moves" {
+  rule = "a proposal is saved and removed with its moves"
+  before = company_with_proposal()
+  proposal = before.proposals.get("p") else panic("it was just added")
+  expect broken_by("analyst", before, state => state.proposals.remove("p")) == rule
+  expect broken_by("analyst", before, state => state.proposals.insert("q", proposal)) == rule
+  expect broken_by("analyst", before, state => {
+    state.proposals.insert("q", proposal)
+    state.moves.insert("q", [])
+  }) == rule
+
+  expect broken_by("analyst", before, state => {
+    state.proposals.remove("p")
+    state.moves.remove("p")
+  }) == ""
+}
+
+test "a proposal can't be saved with a revision that's yet to come" {
+  (revision, rule) =
+    each((-1, ""), (0, ""), (1, "a proposal is made from inputs that were already saved"))
+  expect broken_by("analyst", company(), state => {
+    add_proposal(edit state, "p")
+    _ = state.proposals.update("p", proposal => { proposal.revision = revision })
+  }) == rule
+}
+
 test "at most 100 proposals are unaccepted" {
   expect broken_by(
     "analyst",
@@ -211,6 +251,13 @@ test "an accepted proposal is kept as it is" {
   var before = company()
   add_proposal(edit before, "p")
   mark_accepted(edit before)
-  expect broken_by("director", before, state => state.proposals.remove("p"))
-    == "an accepted proposal is kept as it is"
+  rule = "an accepted proposal is kept as it is"
+  expect broken_by("director", before, state => {
+    state.proposals.remove("p")
+    state.moves.remove("p")
+  }) == rule
+
+  expect broken_by("director", before, state => {
+    _ = state.proposals.update("p", proposal => { proposal.accepted = none })
+  }) == rule
 }
