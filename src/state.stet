@@ -129,6 +129,30 @@ fn State.is_with_family(self, id: Str) -> Bool {
   true
 }
 
+// Whether each account that got a new parent still has a top parent. Any new loop has to pass
+// through one of those.
+fn State.has_no_new_loop(self, before: State) -> Bool {
+  var relinked = List<Text>()
+  _ = @accounts.all_changes(before.accounts, (id, was, now) => {
+    if now?.parent is not none and now?.parent != was?.parent { relinked.push(id) }
+    true
+  })
+
+  // Each account is climbed once. Meeting an earlier climb is fine, since that one reached a top.
+  var climb_of = Map<Text, Size>()
+  for climb, id in relinked {
+    var at: Text? = id
+    while at is some(member) and not climb_of.has(member) {
+      climb_of[member] = climb
+      at = @accounts.get(member)?.parent
+    }
+
+    if at is some(met) and climb_of[met] == climb { return false }
+  }
+
+  true
+}
+
 // Whether each account that the proposal moves was as it showed, and has only got its new owner,
 // and no other account was added, edited or removed.
 fn State.has_made_just_moves(self, before: State, proposal: Str) -> Bool {
@@ -161,6 +185,7 @@ pub State is saved_state.Stored {
 
     together = accounts.all_changes(before.accounts, (id, _, _) => after.is_with_family(id))
     tx.guard_rule("a corporate family is never divided", together)
+    tx.guard_rule("no account is its own subsidiary", after.has_no_new_loop(before))
 
     owners_kept = accounts.all_changes(before.accounts, (_, was, now) => {
       was is none or was?.owner == now?.owner

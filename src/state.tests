@@ -48,6 +48,52 @@ test "a corporate family is never divided" {
     == rule
 }
 
+test "no account is its own subsidiary" {
+  rule = "no account is its own subsidiary"
+  parent: book.Id = each("top", "sub")
+  expect broken_by("analyst", company(), state => state.accounts.put("top", account("ann", parent)))
+    == rule
+
+  // The family is turned upside down, which is only a loop partway through the change.
+  expect broken_by("analyst", company(), state => {
+    state.accounts.put("top", account("ann", "sub"))
+    state.accounts.put("sub", account("ann"))
+  }) == ""
+}
+
+// Gives four accounts the parents that are the digits of `code` in base 5, where 4 is none.
+fn link(edit state: State, code: Int) {
+  for n in 0..4 {
+    digit = code / 5.pow(n) % 5
+    state.accounts.put("a{n}", account("ann", if digit == 4 { none } else { "a{digit}" }))
+  }
+}
+
+fn has_top(state: State, id: Str) -> Bool {
+  var at: Text = id
+  for _ in 0..state.accounts.size() { at = state.accounts.get(at)?.parent else return true }
+  false
+}
+
+test "of all the ways to link four accounts, just those with a loop are refused" {
+  var before = company()
+
+  // They start out new, with no parents, or in a chain that runs one way or the other.
+  if each<Int?>(none, 624, 586, 279) is some(start) { link(edit before, start) }
+  for code in 0..625 {
+    var after = copy before
+    link(edit after, code)
+    has_loop = after.book().any((id, _) => not has_top(after, id))
+    expect broken_by("analyst", before, state => link(edit state, code))
+      == if has_loop { "no account is its own subsidiary" } else { "" }
+    if has_loop {
+      expect book.top_parents(after.book()) fails book.Refusal { reason: :parent_loop, .. }
+    } else {
+      expect book.top_parents(after.book()) succeeds
+    }
+  }
+}
+
 test "only the director changes owners" {
   (user, rule) = (each("analyst", "manager", "admin", ""), "only the director changes owners")
   expect broken_by(user, company(), state => give(edit state, ["top", "sub"], "bo")) == rule
