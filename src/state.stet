@@ -165,6 +165,37 @@ fn State.has_made_just_moves(self, before: State, proposal: Str) -> Bool {
   }) == true
 }
 
+// The total workload of each owner's accounts.
+fn State.workloads(self) -> Map<Text, Int> {
+  var totals = Map<Text, Int>()
+  for row in @accounts.all() {
+    account = row.value()
+    totals.get_or_insert(account.owner, 0) += account.workload
+  }
+
+  totals
+}
+
+// Whether the report gave everyone's workload as it has turned out, and warned of each missed
+// target. This shares no code with the report, so that one slip can't be in both.
+fn State.has_reported_targets(self, report: Report, workloads: Map<Text, Int>) -> Bool {
+  shown = Map.of(report.workloads, load => (load.representative, load.proposed))
+  warned = Set.of(report.unmet_targets.map(load => load.representative))
+  @roster().all((id, person) => {
+    workload = workloads.get(id) else 0
+    is_missed = 100 * (workload - person.target).abs() > person.target * person.tolerance_percent
+    shown.get(id) == workload and warned.has(id) == is_missed
+  })
+}
+
+// Whether the report warned of each earlier pin that the accounts don't follow now.
+fn State.has_reported_pins(self, before: State, report: Report) -> Bool {
+  warned = Set.of(report.pin_conflicts.map(conflict => conflict.pin))
+  before.all_pins().all(pin => {
+    @accounts.get(pin.account)?.owner == pin.representative or warned.has(pin)
+  })
+}
+
 pub State is saved_state.Stored {
   keeps_members = true
 
@@ -269,6 +300,25 @@ pub State is saved_state.Stored {
       "the director accepts a whole, open proposal, knowing its warnings",
       accepted_fairly,
     )
+
+    // These two look at every account, but only when a proposal is accepted.
+    _ = proposals.all_changes(before.proposals, (_, _, now) => {
+      if now is some(proposal) and proposal.accepted is not none {
+        workloads = after.workloads()
+        tx.guard_rule(
+          "after a reshuffle, every owner is on the roster",
+          workloads.all((owner, _) => representatives.has(owner)),
+        )
+
+        tx.guard_rule(
+          "an accepted proposal reported each missed target and each pin that it overrode",
+          after.has_reported_targets(proposal.report, workloads)
+            and after.has_reported_pins(before, proposal.report),
+        )
+      }
+
+      true
+    })
 
     history_is_kept = proposals.all_old_rows(before.proposals, was => was.accepted is none)
     kept_history = tx.keeps_rule("an accepted proposal is kept as it is", history_is_kept)

@@ -1,5 +1,6 @@
 // These tests break each rule in `State.rules` on purpose. The routes never do, so nothing else
 // would notice if a rule were weakened or removed.
+import ./report { Load, PinConflict }
 
 fn account(owner: book.Id, parent: book.Id? = none) -> Account {
   Account { name: "Acme", region: "west", workload: 1, owner, parent }
@@ -100,12 +101,12 @@ test "only the director changes owners" {
   expect broken_by(user, company(), state => state.accounts.remove("sub")) == rule
 }
 
-fn enroll(edit state: State, id: Str) {
+fn enroll(edit state: State, id: Str, target: Int = 3) {
   state.representatives.put(id, Representative {
     name: "Someone",
     regions: [],
-    target: 1,
-    tolerance_percent: 0,
+    target,
+    tolerance_percent: 50,
   })
 }
 
@@ -145,13 +146,24 @@ test "a pin is removed with its account, and with its manager" {
     == "a pin is removed with its manager"
 }
 
+fn load_of_bo() -> Load {
+  Load {
+    representative: "bo",
+    target: 3,
+    tolerance_percent: 50,
+    current: 1,
+    proposed: 3,
+    is_met: true,
+  }
+}
+
 fn add_proposal(edit state: State, id: Str) {
   report = Report {
     pin_conflicts: [],
     unmet_targets: [],
     outside_region: [],
     leaving: [],
-    workloads: [],
+    workloads: [load_of_bo()],
   }
 
   state.proposals.insert(id, Proposal {
@@ -291,6 +303,61 @@ test "an acceptance can't put back an account as it was when the proposal was ma
     accept_p(edit state)
     state.accounts.put("sub", account("bo", "top"))
   }) == fair_acceptance
+}
+
+test "after a reshuffle, every owner is on the roster" {
+  var before = company_with_proposal()
+  before.accounts.insert("forgotten", account("cy"))
+  expect broken_by("director", before, state => accept_p(edit state))
+    == "after a reshuffle, every owner is on the roster"
+}
+
+const true_report = "an accepted proposal reported each missed target and each pin that it overrode"
+
+fn edit_report(edit state: State, change: fn(edit Report)) {
+  _ = state.proposals.update("p", proposal => change(edit proposal.report))
+}
+
+test "an accepted proposal warned of a target just if it's missed" {
+  // Bo ends up with 3, and his tolerance is 50%.
+  (target, is_missed) = each((0, true), (1, true), (2, false), (6, false), (7, true))
+  var before = company_with_proposal()
+  enroll(edit before, "bo", target)
+  expect broken_by("director", before, state => accept_p(edit state))
+    == if is_missed { true_report } else { "" }
+
+  edit_report(edit before, shown => shown.unmet_targets.push(load_of_bo()))
+  expect broken_by("director", before, state => accept_p(edit state, Warnings { unmet_targets: 1 }))
+    == if is_missed { "" } else { true_report }
+}
+
+test "an accepted proposal gave everyone's real workload" {
+  var before = company_with_proposal()
+  if each(false, true) {
+    enroll(edit before, "cy", target: 0)
+  } else {
+    edit_report(edit before, shown => shown.workloads[0].proposed = 2)
+  }
+
+  expect broken_by("director", before, state => accept_p(edit state)) == true_report
+}
+
+test "an accepted proposal warned of each pin that it overrode" {
+  var before = company_with_proposal()
+  before.pins.put(("top", "manager"), "bo")
+  expect broken_by("director", before, state => accept_p(edit state)) == ""
+
+  before.pins.put(("sub", "manager"), "ann")
+  expect broken_by("director", before, state => {
+    accept_p(edit state)
+    _ = state.pins.remove_range(:all)
+  }) == true_report
+
+  pin = Pin { account: "sub", representative: "ann", manager: "manager" }
+  conflict = PinConflict { pin, cause: :not_on_roster, family: "top", owner: "bo" }
+  edit_report(edit before, shown => shown.pin_conflicts.push(conflict))
+  expect broken_by("director", before, state => accept_p(edit state, Warnings { pin_conflicts: 1 }))
+    == ""
 }
 
 test "an accepted proposal is kept as it is" {
