@@ -21,6 +21,9 @@ const usual_steps = 20  // See `Goal.cost`.
 
 // Returns the representative for each family, who is one of its choices.
 pub fn assign(families: [Family], goals: [Goal]) -> List<Size> {
+  claim result.size == families.size
+  claim every index, family in families { family.choices.has(result[index]) }
+
   var search = Search(families, goals)
   search.make_single_moves()
   var spread = copy search
@@ -83,13 +86,16 @@ type Search {
   steps: Int = usual_steps,
   effort_left: Int = max_effort,
 }
+  // However the search is tuned, it never gives a family to someone who may not have it.
+  claim @holders.size == @families.size
+  claim every index, family in @families { family.choices.has(@holders[index]) }
 
 // Leaves each family with its owner if it may stay, and places the others.
 fn Search.new(families: [Family], goals: [Goal]) -> Search {
   var search = Search {
     families,
     goals: copy goals,
-    holders: List.filled(families.size, Size(0)),
+    holders: families.map(family => family.choices[0]),  // until each is placed
     loads: List.filled(goals.size, 0),
   }
 
@@ -122,12 +128,20 @@ fn Search.aim_at(edit self, goals: [Goal], steps: Int) {
   @effort_left = max_effort
 }
 
+spec fn Search.may_move(self, family: Size, to: Size) -> Bool {
+  family < @families.size and @families[family].choices.has(to)
+}
+
 fn Search.place(edit self, family: Size, person: Size) {
+  proved require @may_move(family, person)
+
   @holders[family] = person
   @loads[person] += @families[family].workload
 }
 
 fn Search.move(edit self, family: Size, to: Size) {
+  proved require @may_move(family, to)
+
   @loads[@holders[family]] -= @families[family].workload
   @place(family, to)
 }
@@ -148,6 +162,8 @@ fn Search.score(self) -> Effect {
 
 // Returns the best move for this family, even if it doesn't help, or none if it can't move.
 fn Search.best_move(edit self, index: Size) -> Move? {
+  claim if result is some(move) { move.family == index and @may_move(index, move.to) }
+
   (family, from) = (@families[index], @holders[index])
   @effort_left -= family.choices.size
   relief = @cost_of_adding(from, 0 - family.workload)
@@ -201,6 +217,10 @@ data DoubleMove { incoming: Size, outgoing: Size, to: Size, effect: Effect }
 // Returns the most helpful double move through `middle`, of those that touch someone who is off
 // their target or that give `middle` a family back.
 fn Search.best_double_move(edit self, middle: Size) -> DoubleMove? {
+  claim if result is some(double) {
+    @may_move(double.incoming, middle) and @may_move(double.outgoing, double.to)
+  }
+
   @effort_left -= @families.size
   var exits = List<Move>()
   for index in 0..@families.size {
