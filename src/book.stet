@@ -1,6 +1,8 @@
 // The book of accounts: who owns each one, and how they form corporate families.
 import time
 
+part proofs/book
+
 // Names an account or a representative, as the company's other systems do. It's safe in a path.
 pub type Id = Text
   where is_id(it), "must be 1 to 64 letters, digits or . _ - @, and not begin with ."
@@ -51,16 +53,74 @@ pub table Reason   | status: u16 | message: Str {
 // Why a change to the book can't be made, and the account that's at fault.
 pub data Refusal { reason: Reason, account: Text }
 
+// Each account's parent exists, and has the same owner.
+pub spec fn is_undivided(book: Book) -> Bool {
+  every _, account in book {
+    if account.parent is some(parent) { book.get(parent)?.owner == account.owner }
+  }
+}
+
+// Whether following parents from `id` ends at `top`, having met at most `limit` accounts.
+pub spec fn climbs_to(book: Book, id: Text, top: Text, limit: Int) -> Bool {
+  if limit <= 0 { return false }
+  account = book.get(id) else return false
+  if account.parent is some(parent) { climbs_to(book, parent, top, limit - 1) } else { id == top }
+}
+
+pub spec data Limit { count: Int }
+
+pub spec fn has_top(book: Book, id: Text, top: Text) -> Bool {
+  opaque
+  any limit: Limit { climbs_to(book, id, top, limit.count) }
+}
+
+// No account's parent is missing, and there's no loop of parents.
+pub spec fn all_have_tops(book: Book) -> Bool {
+  every id, _ in book {
+    any top: Text { has_top(book, id, top) }
+  }
+}
+
+// `tops` has the top parent of each account, and of nothing else. The rest follows from that.
+pub spec fn names_families(book: Book, tops: Map<Text, Text>) -> Bool {
+  (every id, _ in book { tops.has(id) })
+    and (every id, top in tops { book.has(id) and has_top(book, id, top) })
+    and (every _, top in tops { book.has(top) and tops.get(top) == top })
+    and (every id, account in book {
+      if account.parent is some(parent) { tops.get(parent) == tops.get(id) }
+    })
+    and (not is_undivided(book)
+      or every id, top in tops { book.get(id)?.owner == book.get(top)?.owner })
+}
+
 // Returns the id of each account's top parent, which names its family. An account that has no
 // parent is its own.
 pub fn top_parents(book: Book) -> Map<Text, Text> {
+  claim if all_have_tops(book) { succeeds }
+  claim if succeeds { names_families(book, result) }
+
   var tops = Map<Text, Text>()
   for id, _ in book {
+    invariant every known, top in tops { book.has(known) and has_top(book, known, top) }
+    invariant every done, _ in book { _rest.has(done) or tops.has(done) }
+
     // Stop at an account whose top is known, so that a long chain is only climbed once.
+    spec earlier = tops
     var climbed = Set<Text>(), at: Text = id
     while not tops.has(at) {
-      if climbed.has(at) { fail Refusal { reason: :parent_loop, account: at } }
+      invariant every known, top in tops { book.has(known) and has_top(book, known, top) }
+      invariant every done, _ in earlier { tops.has(done) }
+      invariant book.has(at) and (at == id or climbed.has(id))
+      invariant every member in climbed { book.has(member) and shares_top(book, member, at) }
+      invariant tops.has(at) or every member in climbed { is_below(book, member, at) }
+
+      if climbed.has(at) {
+        proof a_loop_has_no_top(book, at)
+        fail Refusal { reason: :parent_loop, account: at }
+      }
+
       climbed.add(at)
+      proof one_level(book, at)
       match book[at].parent {
         none => tops[at] = at
         some(parent) if book.has(parent) => at = parent
@@ -69,18 +129,41 @@ pub fn top_parents(book: Book) -> Map<Text, Text> {
     }
 
     top = tops[at]
-    for member in climbed { tops[member] = top }
+    for member in climbed {
+      invariant every done, _ in earlier { tops.has(done) }
+      invariant tops.has(id) or _rest.has(id)
+
+      tops[member] = top
+    }
+
+    prove tops.has(id)
   }
 
+  proof tops_name_families(book, tops)
   tops
 }
 
 // Fails unless every family has a top parent, and one owner.
 pub fn check_families(book: Book) {
+  claim succeeds == (all_have_tops(book) and is_undivided(book))
+
   _ = top_parents(book)
   for id, account in book {
     if account.parent is some(parent) and book[parent].owner != account.owner {
       fail Refusal { reason: :family_divided, account: id }
+    }
+  }
+}
+
+// The account `id`, once the accounts in `changed` have been saved over those in `book`.
+pub spec fn saved_over(book: Book, changed: Book, id: Text) -> Account? {
+  changed.get(id) else book.get(id)
+}
+
+pub spec fn leaves_undivided(book: Book, changed: Book) -> Bool {
+  every id: Text {
+    if saved_over(book, changed, id) is some(account) and account.parent is some(parent) {
+      saved_over(book, changed, parent)?.owner == account.owner
     }
   }
 }
@@ -98,6 +181,13 @@ pub data Row {
 
 // Returns the accounts to save for an upload, whose rows may be in any order.
 pub fn read_upload(take book: Book, rows: [Row]) -> Book {
+  claim if succeeds { leaves_undivided(old book, result) }
+  claim if succeeds {
+    every id, account in result {
+      if (old book).get(id) is some(was) { account.owner == was.owner }
+    }
+  }
+
   var uploaded = Book()
   for row in rows {
     Row { id, name, region, workload, parent, deal_closes, .. } = row
@@ -113,6 +203,7 @@ pub fn read_upload(take book: Book, rows: [Row]) -> Book {
   }
 
   for id, account in uploaded { book[id] = account }
+  prove every id: Text { book.get(id) == saved_over(old book, uploaded, id) }
   check_families(book)
   uploaded
 }
@@ -121,6 +212,13 @@ pub fn read_upload(take book: Book, rows: [Row]) -> Book {
 // parent's owner along with its own subsidiaries.
 pub fn acquire(take book: Book, id: Id, parent: Id, today: time.Date) -> Book {
   require book.has(id)
+  claim if succeeds and is_undivided(old book) { leaves_undivided(old book, result) }
+  claim if succeeds {
+    every member, account in result {
+      (old book).get(member) is some(was)
+        and (account.owner == was.owner or not was.is_closing(today))
+    }
+  }
 
   owner = book.get(parent)?.owner else fail Refusal { reason: :unknown_parent, account: id }
   book[id].parent = none
@@ -137,6 +235,8 @@ pub fn acquire(take book: Book, id: Id, parent: Id, today: time.Date) -> Book {
     acquired[member] = Account { ..account, owner }
   }
 
+  prove every member: Text { acquired.has(member) == (tops.get(member) == id) }
+  prove every member, account in acquired { account == Account { ..book[member], owner } }
   acquired[id].parent = parent
   acquired
 }
