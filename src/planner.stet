@@ -1,7 +1,7 @@
 // Decides who may have each family, has ./balance choose among them, and checks its answer.
 import time
 import ./balance { Family, Goal }
-import ./book { Book, Id, Region, top_parents }
+import ./book { Account, Book, Id, is_undivided, names_families, Region, top_parents }
 import ./pins { Pin }
 import ./roster { Roster }
 
@@ -25,6 +25,7 @@ pub fn propose(inputs: Inputs) -> Owners {
     }
   }
 
+  // `search` is proved to pass this check, unless it's given a family that's already divided.
   owners = search(inputs)
   if not is_safe(inputs, owners) { panic("the search broke a rule") }
   owners
@@ -37,6 +38,10 @@ fn is_safe(inputs: Inputs, owners: Owners) -> Bool {
     is_apart = account.parent is some(parent) and owners.get(parent) != owner
     inputs.roster.has(owner) and not is_apart and (owner == account.owner or not must_stay)
   })
+}
+
+spec fn is_held(inputs: Inputs, account: Account) -> Bool {
+  account.is_closing(inputs.today) and inputs.roster.has(account.owner)
 }
 
 // What decides where a family may go. Its region and its owner are its top parent's.
@@ -54,10 +59,33 @@ pub data Families {
   profiles: Map<Text, Profile>,  // by top parent
 }
 
+// The account's family has a profile, which has the top parent's owner, and is held if the account
+// is.
+spec fn is_in_profile(
+  inputs: Inputs,
+  top_of: Map<Text, Text>,
+  profiles: Map<Text, Profile>,
+  id: Text,
+) -> Bool {
+  inputs.book.get(id) is some(account)
+    and top_of.get(id) is some(top)
+    and profiles.get(top) is some(profile)
+    and profile.owner == inputs.book.get(top)?.owner
+    and (profile.is_held or not is_held(inputs, account))
+}
+
 pub fn families_of(inputs: Inputs) -> Families {
+  claim names_families(inputs.book, result.top_of)
+  claim every id, _ in inputs.book { is_in_profile(inputs, result.top_of, result.profiles, id) }
+
   top_of = top_parents(inputs.book) catch _ { panic("every stored account has a top parent") }
   var profiles = Map<Text, Profile>()
   for id, account in inputs.book {
+    invariant every top, profile in profiles { profile.owner == inputs.book.get(top)?.owner }
+    invariant every done, _ in inputs.book {
+      _rest.has(done) or is_in_profile(inputs, top_of, profiles, done)
+    }
+
     top = inputs.book[top_of[id]]
     edit profile =
       profiles.get_or_insert_by(top_of[id], () => Profile { region: top.region, owner: top.owner })
@@ -69,6 +97,8 @@ pub fn families_of(inputs: Inputs) -> Families {
   }
 
   for pin in inputs.pins {
+    invariant every id, _ in inputs.book { is_in_profile(inputs, top_of, profiles, id) }
+
     profiles[top_of[pin.account]].pinned_to.add(pin.representative)
   }
 
@@ -83,11 +113,12 @@ type Team {
 }
 
 fn Team.new(roster: Roster) -> Team {
+  claim every id, number in result.numbers { roster.keys().get(number) == id }
+
   var numbers = Map<Text, Size>(), by_region = Map<Text, List<Size>>()
-  for id, person in roster {
-    number = numbers.size
+  for number, id in roster.keys() {
     numbers[id] = number
-    for region in Set.of(person.regions) { by_region.get_or_insert(region, []).push(number) }
+    for region in Set.of(roster[id].regions) { by_region.get_or_insert(region, []).push(number) }
   }
 
   Team {
@@ -100,6 +131,10 @@ fn Team.new(roster: Roster) -> Team {
 // A deal near closing comes first, then pins, and then regions. Someone has to own a family in a
 // region that nobody covers, so anyone may be pinned to it.
 fn Team.choices_for(self, family: Profile) -> Frozen<List<Size>> {
+  claim if family.is_held {
+    every choice in result { @numbers.get(family.owner) == choice }
+  }
+
   if family.is_held { return Frozen.of([@numbers[family.owner]]) }
 
   covering = @by_region.get(family.region)
@@ -112,6 +147,17 @@ fn Team.choices_for(self, family: Profile) -> Frozen<List<Size>> {
 }
 
 fn search(inputs: Inputs) -> Owners {
+  claim every id, _ in inputs.book { result.get(id) is some(owner) and inputs.roster.has(owner) }
+  claim every id, account in inputs.book {
+    if account.parent is some(parent) { result.get(parent) == result.get(id) }
+  }
+
+  claim if is_undivided(inputs.book) {
+    every id, account in inputs.book {
+      if is_held(inputs, account) { result.get(id) == account.owner }
+    }
+  }
+
   Families { top_of, profiles } = families_of(inputs)
   team = Team(inputs.roster)
   goals = inputs.roster.map((_, person) => Goal { target: person.target, band: person.band() })
@@ -125,6 +171,21 @@ fn search(inputs: Inputs) -> Owners {
   (people, holders) = (inputs.roster.keys(), balance.assign(families, goals))
   var owners = Owners()
   for index, top in profiles.keys() { owners[top] = people[holders[index]] }
-  for id, top in top_of { owners[id] = owners[top] }
+  prove every top, profile in profiles {
+    owners.get(top) is some(owner)
+      and inputs.roster.has(owner)
+      and (owner == profile.owner or not profile.is_held)
+  }
+
+  spec chosen = owners
+  for id, top in top_of {
+    invariant every member, its_top in top_of {
+      owners.get(its_top) == chosen.get(its_top)
+        and (_rest.has(member) or owners.get(member) == chosen.get(its_top))
+    }
+
+    owners[id] = owners[top]
+  }
+
   owners
 }
