@@ -74,6 +74,10 @@ pub spec fn has_top(book: Book, id: Text, top: Text) -> Bool {
   any limit: Limit { climbs_to(book, id, top, limit.count) }
 }
 
+pub spec fn are_related(book: Book, a: Text, b: Text) -> Bool {
+  any top: Text { has_top(book, a, top) and has_top(book, b, top) }
+}
+
 // No account's parent is missing, and there's no loop of parents.
 pub spec fn all_have_tops(book: Book) -> Bool {
   every id, _ in book {

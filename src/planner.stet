@@ -74,13 +74,31 @@ spec fn is_in_profile(
     and (profile.is_held or not is_held(inputs, account))
 }
 
+// Each profile has everyone who is pinned to an account of its family, and nobody else.
+pub spec fn has_pins(pins: [Pin], top_of: Map<Text, Text>, profiles: Map<Text, Profile>) -> Bool {
+  (every pin in pins {
+    top_of.get(pin.account) is some(top)
+      and profiles.get(top) is some(profile)
+      and profile.pinned_to.has(pin.representative)
+  })
+    and every top, profile in profiles {
+      every person in profile.pinned_to {
+        any pin in pins {
+          top_of.get(pin.account) == top and pin.representative == person
+        }
+      }
+    }
+}
+
 pub fn families_of(inputs: Inputs) -> Families {
   claim names_families(inputs.book, result.top_of)
   claim every id, _ in inputs.book { is_in_profile(inputs, result.top_of, result.profiles, id) }
+  claim has_pins(inputs.pins, result.top_of, result.profiles)
 
   top_of = top_parents(inputs.book) catch _ { panic("every stored account has a top parent") }
   var profiles = Map<Text, Profile>()
   for id, account in inputs.book {
+    invariant every _, profile in profiles { profile.pinned_to.is_empty() }
     invariant every top, profile in profiles { profile.owner == inputs.book.get(top)?.owner }
     invariant every done, _ in inputs.book {
       _rest.has(done) or is_in_profile(inputs, top_of, profiles, done)
@@ -96,7 +114,8 @@ pub fn families_of(inputs: Inputs) -> Families {
     }
   }
 
-  for pin in inputs.pins {
+  for index, pin in inputs.pins {
+    invariant has_pins(inputs.pins[..index], top_of, profiles)
     invariant every id, _ in inputs.book { is_in_profile(inputs, top_of, profiles, id) }
 
     profiles[top_of[pin.account]].pinned_to.add(pin.representative)

@@ -1,7 +1,7 @@
 // What a proposal tells the director. It's worked out from the proposed owners, and takes nothing
 // on trust from the search that found them.
 import json { Json }
-import ./book { Book }
+import ./book { are_related, Book, has_top, related_by_tops }
 import ./pins { Pin }
 import ./planner { families_of, Inputs, Owners, Profile }
 import ./roster { Representative, Roster }
@@ -23,23 +23,8 @@ pub fn Report.warnings(self) -> Warnings {
 }
 
 pub fn report_on(inputs: Inputs, owners: Owners) -> Report {
-  claim every pin in inputs.pins {
-    if owners.get(pin.account) != pin.representative {
-      any conflict in result.pin_conflicts { conflict.pin == pin }
-    }
-  }
-
-  claim every id, person in inputs.roster {
-    if is_missed(person, workload_of(id, inputs.book, owners)) {
-      any load in result.unmet_targets { load.representative == id }
-    }
-  }
-
-  claim every load in result.unmet_targets {
-    load.proposed == workload_of(load.representative, inputs.book, owners)
-      and inputs.roster.get(load.representative) is some(person)
-      and is_missed(person, load.proposed)
-  }
+  claim result.describes_pins(inputs, owners)
+  claim result.describes_workloads(inputs, owners)
 
   workloads = loads(inputs.book, inputs.roster, owners)
   current_owners = Set.of(inputs.book.map((_, account) => account.owner))
@@ -53,6 +38,27 @@ pub fn report_on(inputs: Inputs, owners: Owners) -> Report {
 }
 
 // ---- Workloads
+
+// Everyone on the roster has their proposed workload in the report, and is warned of just if it
+// misses their target.
+pub spec fn Report.describes_workloads(self, inputs: Inputs, owners: Owners) -> Bool {
+  @workloads.map(load => load.representative) == inputs.roster.keys()
+    and (every load in @workloads {
+      load.proposed == workload_of(load.representative, inputs.book, owners)
+        and inputs.roster.get(load.representative) is some(person)
+        and load.is_met == (not is_missed(person, load.proposed))
+    })
+    and (every id, person in inputs.roster {
+      if is_missed(person, workload_of(id, inputs.book, owners)) {
+        any load in @unmet_targets { load.representative == id }
+      }
+    })
+    and every load in @unmet_targets {
+      load.proposed == workload_of(load.representative, inputs.book, owners)
+        and inputs.roster.get(load.representative) is some(person)
+        and is_missed(person, load.proposed)
+    }
+}
 
 pub data Load {
   representative: Text,
@@ -108,14 +114,60 @@ pub type Cause = not_on_roster | deal_closing | outside_region | pins_disagree
 // `owner` is who gets the account. That may be the pin's choice, if another pin asked otherwise.
 pub data PinConflict { pin: Pin, cause: Cause, family: Text, owner: Text }
 
-// Returns each pin that isn't followed, or that disagrees with another on the same family.
+// The pin isn't followed, or another on the same family asks for someone else.
+pub spec fn is_in_conflict(pin: Pin, inputs: Inputs, owners: Owners) -> Bool {
+  owners.get(pin.account) != pin.representative or any rival in inputs.pins {
+    rival.representative != pin.representative
+      and are_related(inputs.book, rival.account, pin.account)
+  }
+}
+
+// The report has each pin that's in conflict, and no other.
+pub spec fn Report.describes_pins(self, inputs: Inputs, owners: Owners) -> Bool {
+  are_conflicts(@pin_conflicts, inputs, owners)
+}
+
+spec fn are_conflicts(conflicts: [PinConflict], inputs: Inputs, owners: Owners) -> Bool {
+  (every pin in inputs.pins {
+    if is_in_conflict(pin, inputs, owners) {
+      any conflict in conflicts { conflict.pin == pin }
+    }
+  })
+    and every conflict in conflicts {
+      inputs.pins.has(conflict.pin)
+        and is_in_conflict(conflict.pin, inputs, owners)
+        and owners.get(conflict.pin.account) == conflict.owner
+        and has_top(inputs.book, conflict.pin.account, conflict.family)
+    }
+}
+
 fn pin_conflicts(inputs: Inputs, owners: Owners) -> List<PinConflict> {
+  claim are_conflicts(result, inputs, owners)
+
   families = families_of(inputs)
   covered = Set.of(inputs.roster.values().flat_map(person => person.regions))
+  prove every pin in inputs.pins {
+    every rival in inputs.pins {
+      are_related(inputs.book, rival.account, pin.account)
+        == (families.top_of[rival.account] == families.top_of[pin.account])
+    }
+  } by {
+    related_by_tops(inputs.book, families.top_of, rival.account, pin.account)
+  }
+
+  prove every pin in inputs.pins {
+    is_in_conflict(pin, inputs, owners)
+      == (owners.get(pin.account) != pin.representative
+        or families.profiles[families.top_of[pin.account]].pinned_to.any(
+          person => person != pin.representative
+        ))
+  }
+
   inputs.pins.filter_map(pin => {
     (owner, top) = (owners[pin.account], families.top_of[pin.account])
     family = families.profiles[top]
-    if owner == pin.representative and family.pinned_to.size == 1 { return none }
+    has_rival = family.pinned_to.any(person => person != pin.representative)
+    if owner == pin.representative and not has_rival { return none }
     cause = cause_of(pin, family, inputs.roster, covered.has(family.region))
     PinConflict { pin, cause, family: top, owner }
   })

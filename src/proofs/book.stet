@@ -155,3 +155,16 @@ proof fn tops_name_families(book: Book, tops: Map<Text, Text>) {
     if account.parent is some(above) { has_one_top(book, above, tops[above], tops[id]) }
   }
 }
+
+pub proof fn related_by_tops(book: Book, tops: Map<Text, Text>, a: Text, b: Text) {
+  require names_families(book, tops), tops.has(a), tops.has(b)
+  claim are_related(book, a, b) == (tops[a] == tops[b])
+
+  prove has_top(book, a, tops[a]) and has_top(book, b, tops[b])
+  prove every top: Text {
+    if has_top(book, a, top) and has_top(book, b, top) { tops[a] == tops[b] }
+  } by {
+    has_one_top(book, a, tops[a], top)
+    has_one_top(book, b, tops[b], top)
+  }
+}
