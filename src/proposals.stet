@@ -7,9 +7,9 @@ import server/http { Created, Reply, Request, Response }
 import server/verbs { Verbs }
 import ./access { Analyst, Director, Planner }
 import ./book { Account }
-import ./moves { Move, moves_to }
-import ./planner { Inputs }
-import ./report { Report, report_on, Warnings }
+import ./moves { Move }
+import ./plans { Plan }
+import ./report { Report, Warnings }
 import ./state { Acceptance, database, Proposal, State, Status }
 
 pub fn add_routes(edit router: http.Router<Text>) {
@@ -54,20 +54,13 @@ fn view(state: State, id: Str, now: Moment) -> ProposalView {
   }
 }
 
-data Plan { revision: Int, report: Report, moves: List<Move> }
-
 fn plan(state: State, today: time.Date) -> Plan {
-  inputs = Inputs { book: state.book(), roster: state.roster(), pins: state.all_pins(), today }
+  inputs = state.inputs(today)
   if inputs.roster.is_empty() {
     fail error.conflict("upload a roster first", code: "no_roster")
   }
 
-  owners = planner.propose(inputs)
-  Plan {
-    revision: state.revision,
-    report: report_on(inputs, owners),
-    moves: moves_to(owners, inputs.book),
-  }
+  Plan(inputs)
 }
 
 // The search can take seconds, so it runs before the change, where it holds up no other writer.
@@ -77,15 +70,7 @@ fn propose(caller: Planner, request: Request) -> Response {
   planned = database.read(request, state => plan(state, today))
   database.write(request, caller.by, (state, tx) => {
     id = tx.new_id()
-    state.moves.insert(id, planned.moves)
-    state.proposals.insert(id, Proposal {
-      revision: planned.revision,
-      made_by: state.name_of(tx.user_id),
-      made_at: tx.now,
-      moved_accounts: planned.moves.size,
-      report: planned.report,
-    })
-
+    state.add_proposal(id, planned, state.name_of(tx.user_id), tx.now)
     Created(view(state, id, tx.now)).respond()
   })
 }

@@ -5,6 +5,8 @@ import server/store
 import ./book { Account, Book, Id, max_accounts }
 import ./moves { Move }
 import ./pins { max_pins, Pin }
+import ./planner { Inputs }
+import ./plans { Plan }
 import ./report { Report, Warnings }
 import ./roster { Representative, Roster }
 
@@ -14,7 +16,7 @@ pub type Role = analyst | manager | director | representative
 pub data User { name: Text, role: Role, roster_id: Id? = none }
 
 pub data Proposal {
-  revision: Int,  // the State's, as of the inputs that it was made from
+  revision: Int,  // the State's while its inputs are the stored ones, and lower after that
   made_by: Text,
   made_at: Moment,
   moved_accounts: Int,
@@ -87,6 +89,24 @@ pub fn State.all_pins(self) -> List<Pin> {
   @pins.all().to_list().map((((account, user_id), representative)) => {
     manager = @users.get(user_id) else panic("a pin is removed with its manager")
     Pin { account, representative, manager: manager.name }
+  })
+}
+
+pub fn State.inputs(self, today: time.Date) -> Inputs {
+  Inputs { book: @book(), roster: @roster(), pins: @all_pins(), today }
+}
+
+// The plan may have been made from an earlier State, and is then stale from the start. That's told
+// from its inputs and not from a revision, so that a proof can rely on it.
+pub fn State.add_proposal(edit self, id: Str, plan: Plan, made_by: Str, made_at: Moment) {
+  is_current = plan.inputs == @inputs(plan.inputs.today)
+  @moves.insert(id, plan.moves)
+  @proposals.insert(id, Proposal {
+    revision: if is_current { @revision } else { @revision - 1 },
+    made_by,
+    made_at,
+    moved_accounts: plan.moves.size,
+    report: plan.report,
   })
 }
 
@@ -285,7 +305,9 @@ pub State is saved_state.Stored {
       revision => revision <= before.revision,
     )
 
-    tx.guard_rule("a proposal is made from inputs that were already saved", from_the_past)
+    kept_past =
+      tx.keeps_rule("a proposal is made from inputs that were already saved", from_the_past)
+    proved require kept_past
 
     accepted_fairly = proposals.all_changes(before.proposals, (id, was, now) => {
       acceptance = now?.accepted else return true

@@ -225,6 +225,25 @@ test "a proposal can't be saved with a revision that's yet to come" {
   }) == rule
 }
 
+type Meanwhile = nothing | account | roster | pin
+
+test "a plan is saved as stale if its inputs changed while it was being made" {
+  var state = company()
+  enroll(edit state, "bo")
+  (today, meanwhile) = (time.date(Moment.epoch()), each(Meanwhile.all))
+  plan = Plan(state.inputs(today))
+  match meanwhile {
+    :nothing => {}
+    :account => state.accounts.put("new", account("ann"))
+    :roster => enroll(edit state, "bo", target: 4)
+    :pin => state.pins.put(("sub", "manager"), "bo")
+  }
+
+  state.add_proposal("p", plan, "analyst", Moment.epoch())
+  expect state.status_of("p", today) == if meanwhile is :nothing { Status.open } else { :stale }
+  expect state.moves.get("p") == plan.moves and state.proposals.get("p")?.report == plan.report
+}
+
 test "at most 100 proposals are unaccepted" {
   expect broken_by(
     "analyst",
