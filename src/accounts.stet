@@ -73,7 +73,7 @@ fn upload(analyst: Analyst, request: Request, sent: Upload) -> Response {
   database.write(request, analyst.by, (state, _) => {
     uploaded = book.read_upload(state.book(), sent.accounts) catch e { return refuse(e) }
     updated = uploaded.count((id, _) => state.accounts.has(id))
-    for id, account in uploaded { state.accounts.put(id, account) }
+    state.save_accounts(uploaded)
     http.json_of(200, Uploaded { added: uploaded.size - updated, updated })
   })
 }
@@ -89,7 +89,7 @@ fn acquire(director: Director, request: Request, id: Id, sent: Acquisition) -> R
       return refuse(e)
     }
 
-    for member, account in acquired { state.accounts.put(member, account) }
+    state.save_accounts(acquired)
     http.json_of(200, Acquired {
       accounts: acquired.map((member, account) => view(member, account)),
     })

@@ -144,12 +144,10 @@ fn accept(director: Director, request: Request, id: Str, acknowledged: Warnings)
       )
     }
 
-    for move in state.moves.get(id) else panic("every proposal has its moves") {
-      state.accounts.put(move.id, Account { ..move.account, owner: move.to })
-    }
+    state.make_moves(id)
 
     // The pins were for this reshuffle, and would otherwise bind next year's.
-    _ = state.pins.remove_range(:all)
+    state.remove_pins(state.pins.keys_in(:all))
     accepted = Acceptance { by: state.name_of(tx.user_id), at: tx.now, acknowledged }
     state.proposals.put(id, Proposal { ..proposal, accepted })
     http.json_of(200, view(state, id, tx.now))

@@ -52,8 +52,11 @@ fn replace_roster(analyst: Analyst, request: Request, sent: WholeRoster) -> Resp
   error.check(ids.size == entries.size, "the roster has an id twice", "listed_twice")
 
   database.write(request, analyst.by, (state, _) => {
-    for id in state.representatives.all().keys() { state.representatives.remove(id) }
+    spec before = state.representatives
+    state.representatives.clear()
     for entry in entries {
+      invariant state.representatives.has_same_origin(before)
+
       RosterEntry { id, name, regions, target, tolerance_percent } = entry
       state.representatives.put(id, Representative { name, regions, target, tolerance_percent })
     }
@@ -94,7 +97,7 @@ fn unpin(manager: Manager, request: Request, id: Id) -> Response {
 fn clear_pins(director: Director, request: Request, id: Id) -> Response {
   database.write(request, director.by, (state, _) => {
     if not state.accounts.has(id) { fail error.not_found() }
-    _ = state.pins.remove_range(:under(id))
+    state.remove_pins(state.pins.keys_in(:under(id)))
     http.empty(204)
   })
 }

@@ -10,6 +10,8 @@ import ./plans { Plan }
 import ./report { Report, Warnings }
 import ./roster { Representative, Roster }
 
+part valid_state
+
 pub type Role = analyst | manager | director | representative
 
 // `roster_id` is what accounts and rosters call a representative.
@@ -80,12 +82,22 @@ pub fn State.name_of(self, user_id: Str) -> Text {
   @users.get(user_id)?.name else panic("only a user gets this far")
 }
 
-pub fn State.book(self) -> Book { @accounts.all().to_map() }
+pub fn State.book(self) -> Book {
+  claim every id: Text { result.get(id) == @accounts.row(id) }
 
-pub fn State.roster(self) -> Roster { @representatives.all().to_map() }
+  @accounts.all().to_map()
+}
+
+pub fn State.roster(self) -> Roster {
+  claim every id: Text { result.get(id) == @representatives.row(id) }
+
+  @representatives.all().to_map()
+}
 
 // In the order of their accounts.
 pub fn State.all_pins(self) -> List<Pin> {
+  claim @has_pins(result)
+
   @pins.all().to_list().map((((account, user_id), representative)) => {
     manager = @users.get(user_id) else panic("a pin is removed with its manager")
     Pin { account, representative, manager: manager.name }
@@ -99,6 +111,8 @@ pub fn State.inputs(self, today: time.Date) -> Inputs {
 // The plan may have been made from an earlier State, and is then stale from the start. That's told
 // from its inputs and not from a revision, so that a proof can rely on it.
 pub fn State.add_proposal(edit self, id: Str, plan: Plan, made_by: Str, made_at: Moment) {
+  claim @has_plan(id)
+
   is_current = plan.inputs == @inputs(plan.inputs.today)
   @moves.insert(id, plan.moves)
   @proposals.insert(id, Proposal {
@@ -108,6 +122,53 @@ pub fn State.add_proposal(edit self, id: Str, plan: Plan, made_by: Str, made_at:
     moved_accounts: plan.moves.size,
     report: plan.report,
   })
+
+  prove @is_plan_of(id, plan)
+}
+
+pub fn State.save_accounts(edit self, changed: Book) {
+  claim every id: Text {
+    @accounts.row(id) == (changed.get(id) else (old self).accounts.row(id))
+  }
+
+  claim @accounts.has_same_origin((old self).accounts)
+
+  for id, account in changed { @accounts.put(id, account) }
+}
+
+// After the table's own `remove_range`, a proof can't tell whether the revision has gone up.
+pub fn State.remove_pins(edit self, keys: [(Text, Text)]) {
+  claim @pins.has_same_origin((old self).pins)
+
+  for key in keys { @pins.remove(key) }
+}
+
+// Gives each account that the proposal moves to its new owner.
+pub fn State.make_moves(edit self, id: Str) {
+  claim every plan: Plan {
+    if (old self).is_plan_of(id, plan) and (old self).holds(plan.inputs) { @has_carried_out(plan) }
+  }
+
+  claim if (old self).is_valid() and @proposals.row(id)?.revision == @revision {
+    @is_undivided() and @are_owners_on_roster() and @has_only_moved(old self, id)
+  }
+
+  claim @accounts.has_same_origin((old self).accounts)
+
+  moves = @moves.get(id) else panic("every proposal has its moves")
+  for index, move in moves {
+    invariant every key: Text {
+      if any done in moves[..index] { done.id == key } {
+        any done in moves {
+          done.id == key and @accounts.row(key) == Account { ..done.account, owner: done.to }
+        }
+      } else {
+        @accounts.row(key) == (old self).accounts.row(key)
+      }
+    }
+
+    @accounts.put(move.id, Account { ..move.account, owner: move.to })
+  }
 }
 
 // Nobody is leaving until there's a roster.
@@ -122,6 +183,14 @@ fn State.must_stay(self, account: Account, today: time.Date) -> Bool {
 // A proposal goes stale when its inputs change, or when a deal that it would move comes near
 // closing.
 pub fn State.status_of(self, id: Str, today: time.Date) -> Status {
+  claim if result is :open {
+    @proposals.row(id) is some(proposal)
+      and proposal.accepted is none
+      and proposal.revision == @revision
+      and @moves.row(id) is some(moves)
+      and every move in moves { not @must_stay(move.account, today) }
+  }
+
   (revision, is_accepted) = @proposals.read(
     id,
     found => (found.revision, found.accepted is not none),
@@ -216,14 +285,23 @@ fn State.has_reported_pins(self, before: State, report: Report) -> Bool {
   })
 }
 
+fn State.has_changed_inputs(self, before: State) -> Bool {
+  claim if @accounts.has_same_origin(before.accounts)
+      and @representatives.has_same_origin(before.representatives)
+      and @pins.has_same_origin(before.pins) {
+    result or @has_inputs_of(before)
+  }
+
+  not (@accounts.all_changes(before.accounts, (_, _, _) => false)
+    and @representatives.all_changes(before.representatives, (_, _, _) => false)
+    and @pins.all_changes(before.pins, (_, _, _) => false))
+}
+
 pub State is saved_state.Stored {
   keeps_members = true
 
   fn add_to_change(before: State, edit after: State, edit _tx: Tx) {
-    has_same_inputs = after.accounts.all_changes(before.accounts, (_, _, _) => false)
-      and after.representatives.all_changes(before.representatives, (_, _, _) => false)
-      and after.pins.all_changes(before.pins, (_, _, _) => false)
-    if not has_same_inputs { after.revision += 1 }
+    if after.has_changed_inputs(before) { after.revision += 1 }
   }
 
   fn rules(before: State, after: State, edit tx: Tx) {
@@ -363,5 +441,19 @@ pub State is saved_state.Stored {
       accounts.size() <= max_accounts,
       message: "There can be at most 50,000 accounts.",
     )
+
+    // Some of the rules above only hold because of what's already stored, so they're proved here,
+    // along with the fact that it stays that way. See valid_state.stet.
+    if not tx.skips_proof {
+      proved require if before.is_valid() { after.follows_from(before) }
+      proved require if before.is_valid() { deals_stay }
+      proved require every id: Text {
+        if before.is_valid()
+            and before.proposals.row(id)?.accepted is none
+            and proposals.row(id)?.accepted is not none {
+          after.has_accepted(before, id)
+        }
+      }
+    }
   }
 }

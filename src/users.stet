@@ -82,7 +82,7 @@ fn remove(admin: Staff<Text>, request: Request, id: Str) -> Response {
     if not state.users.has(id) { fail error.not_found() }
     members.remove_account(edit tx, id, members.as_staff(admin), database)
     state.users.remove(id)
-    for key in state.pins.all_with_key(it => it.manager, id).keys() { state.pins.remove(key) }
+    state.remove_pins(state.pins.all_with_key(it => it.manager, id).keys())
     http.empty(204)
   })
 }
