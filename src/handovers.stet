@@ -5,7 +5,8 @@ import server/http { Request }
 import server/verbs { Verbs }
 import ./access { Planner, Representative }
 import ./moves { Handover, handovers_for }
-import ./proposals { MoveView, view_moves }
+import ./plans { Plan }
+import ./proposals { shows_moves, MoveView, view_moves }
 import ./state { database, State }
 
 pub fn add_routes(edit router: http.Router<Text>) {
@@ -26,6 +27,10 @@ data HandoverView is Json {
 data HandoverList is Json { handovers: List<HandoverView> }
 
 fn view(proposal: Str, representative: Str, handover: Handover) -> HandoverView {
+  claim result.proposal == proposal and result.representative == representative
+  claim shows_moves(result.hands_over, handover.hands_over)
+  claim shows_moves(result.takes_on, handover.takes_on)
+
   HandoverView {
     proposal,
     representative,
@@ -34,7 +39,30 @@ fn view(proposal: Str, representative: Str, handover: Handover) -> HandoverView 
   }
 }
 
+spec fn is_accepted(state: State, id: Text) -> Bool {
+  state.proposals.row(id)?.accepted is not none
+}
+
 fn handovers_of(state: State, id: Str) -> Map<Text, Handover> {
+  claim succeeds == is_accepted(state, id)
+
+  // Everyone on the roster that the proposal was made for has a list.
+  claim every plan: Plan {
+    if succeeds and state.is_plan_of(id, plan) {
+      every person, _ in plan.inputs.roster { result.has(person) }
+    }
+  }
+
+  // So has each move's old and new owner, and a list has just that person's moves.
+  claim if succeeds {
+    state.moves.row(id) is some(moves)
+      and (every move in moves { result.has(move.account.owner) and result.has(move.to) })
+      and every person, handover in result {
+        handover.hands_over == moves.filter(move => move.account.owner == person)
+          and handover.takes_on == moves.filter(move => move.to == person)
+      }
+  }
+
   proposal = error.found(state.proposals.get(id))
   if proposal.accepted is none {
     fail error.conflict("the proposal hasn't been accepted", code: "not_accepted")
@@ -59,16 +87,30 @@ fn show(_: Planner, request: Request, id: Str, representative: Str) -> HandoverV
   })
 }
 
-// The caller's list from each reshuffle that they were part of, newest first.
 fn list_own(caller: Representative, request: Request) -> HandoverList {
-  database.read(request, state => {
-    var handovers = List<HandoverView>()
-    for id in state.proposals.all_with_key(it => it.status, "accepted").reversed().keys() {
-      if handovers_of(state, id).get(caller.id) is some(own) {
-        handovers.push(view(id, caller.id, own))
-      }
-    }
+  database.read(request, state => HandoverList { handovers: own_handovers(state, caller.id) })
+}
 
-    HandoverList { handovers }
-  })
+// This person's list from each reshuffle that they were part of, newest first.
+fn own_handovers(state: State, person: Str) -> List<HandoverView> {
+  // They're shown no move of anyone else's, nor of a proposal that hasn't been accepted. There's no
+  // refusal that could give one away.
+  claim succeeds and every own in result { is_own(state, person, own) }
+
+  var handovers = List<HandoverView>()
+  for id in state.proposals.all_with_key(it => it.status, "accepted").reversed().keys() {
+    invariant every own in handovers { is_own(state, person, own) }
+
+    if handovers_of(state, id).get(person) is some(own) { handovers.push(view(id, person, own)) }
+  }
+
+  handovers
+}
+
+spec fn is_own(state: State, person: Text, own: HandoverView) -> Bool {
+  own.representative == person
+    and is_accepted(state, own.proposal)
+    and state.moves.row(own.proposal) is some(moves)
+    and shows_moves(own.hands_over, moves.filter(move => move.account.owner == person))
+    and shows_moves(own.takes_on, moves.filter(move => move.to == person))
 }

@@ -101,7 +101,20 @@ pub data MoveView is Json {
   to: Text,
 }
 
+pub spec fn shows_moves(shown: [MoveView], moves: [Move]) -> Bool {
+  shown.size == moves.size and every index, move in moves {
+    shown[index].account == move.id
+      and shown[index].from == move.account.owner
+      and shown[index].to == move.to
+      and shown[index].name == move.account.name
+      and shown[index].workload == move.account.workload
+      and shown[index].deal_closes == move.account.deal_closes
+  }
+}
+
 pub fn view_moves(moves: [Move]) -> List<MoveView> {
+  claim shows_moves(result, moves)
+
   moves.map(move => {
     Account { name, workload, deal_closes, owner, .. } = move.account
     MoveView { account: move.id, name, workload, deal_closes, from: owner, to: move.to }

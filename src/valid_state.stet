@@ -46,7 +46,7 @@ spec fn State.has_plan(self, id: Text) -> Bool {
 
 // The proposal `id` has this plan's report and moves. Unless it's out of date, the plan was made
 // from what's stored now.
-spec fn State.is_plan_of(self, id: Text, plan: Plan) -> Bool {
+pub spec fn State.is_plan_of(self, id: Text, plan: Plan) -> Bool {
   @proposals.row(id) is some(proposal)
     and proposal.report == plan.report
     and @moves.row(id) == plan.moves
