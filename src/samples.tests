@@ -5,7 +5,10 @@ import ./pins { Pin }
 import ./planner { Inputs }
 import ./roster { Representative, Roster }
 
-pub fn in_days(days: Int) -> time.Date { time.date(Moment.epoch() + 24h * (20_000 + days)) }
+// Day 0 is 2027-03-01, when a test's server starts.
+pub fn midnight(day: Int) -> Moment { Moment.epoch() + 24h * (20_878 + day) }
+
+pub fn in_days(days: Int) -> time.Date { time.date(midnight(days)) }
 
 pub fn account(
   owner: Id,

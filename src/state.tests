@@ -1,6 +1,7 @@
 // These tests break each rule in `State.rules` on purpose. The routes never do, so nothing else
 // would notice if a rule were weakened or removed.
 import ./report { Load, PinConflict }
+import ./samples { Drawn }
 
 fn account(owner: book.Id, parent: book.Id? = none) -> Account {
   Account { name: "Acme", region: "west", workload: 1, owner, parent }
@@ -25,9 +26,14 @@ fn give(edit state: State, ids: [Str], owner: book.Id) {
 }
 
 // Returns the rule that `user_id` would break by this edit, or "" if it's allowed.
-fn broken_by(user_id: Str, before: State, make_edit: fn(edit State)) -> Text {
+fn broken_by(
+  user_id: Str,
+  before: State,
+  make_edit: fn(edit State),
+  now: Moment = Moment.epoch(),
+) -> Text {
   role = if user_id == "admin" { admin_role } else { 0 }
-  var after = copy before, tx = saved_state.fake_tx(user_id, Moment.epoch(), role)
+  var after = copy before, tx = saved_state.fake_tx(user_id, now, role)
   make_edit(edit after)
   saved_state.run_rules(before, after, edit tx)
   if tx.broken_rule is some(rule) { "{rule.text()}" } else { "" }
@@ -392,4 +398,42 @@ test "an accepted proposal is kept as it is" {
   expect broken_by("director", before, state => {
     _ = state.proposals.update("p", proposal => { proposal.accepted = none })
   }) == rule
+}
+
+test "there are at most 50,000 accounts, and as many pins" {
+  (count, is_allowed) = each((50_000, true), (50_001, false))
+  expect broken_by("analyst", company(), state => {
+    for n in 2..count { state.accounts.put("a{n}", account("ann")) }
+  }) == if is_allowed { "" } else { "There can be at most 50,000 accounts." }
+
+  var before = company()
+  for n in 1..count { before.pins.put(("a{n}", "manager"), "bo") }
+  expect broken_by("manager", before, state => state.pins.put(("top", "manager"), "bo"))
+    == if is_allowed { "" } else { "There can be at most 50,000 pins." }
+}
+
+// Rules that refused everything would be proved too.
+test "the rules let any company be uploaded, and its plan be saved and accepted" (drawn: Drawn) {
+  inputs = drawn.inputs()
+  var state = company()
+  expect broken_by("analyst", state, after => after.save_accounts(inputs.book)) == ""
+  state.save_accounts(inputs.book)
+  for id, person in inputs.roster { state.representatives.put(id, person) }
+  for pin in inputs.pins {
+    state.pins.put((pin.account, pin.representative), pin.representative)
+  }
+
+  for pin in inputs.pins {
+    state.users.put(pin.representative, User { name: pin.representative, role: :manager })
+  }
+
+  (plan, now) = (Plan(state.inputs(inputs.today)), samples.midnight(0))
+  expect broken_by("analyst", state, after => after.add_proposal("p", plan, "analyst", now), now)
+    == ""
+  state.add_proposal("p", plan, "analyst", now)
+  expect broken_by("director", state, after => {
+    after.make_moves("p")
+    after.remove_pins(after.pins.keys_in(:all))
+    mark_accepted(edit after, plan.report.warnings())
+  }, now) == ""
 }
