@@ -101,6 +101,15 @@ test "of all the ways to link four accounts, just those with a loop are refused"
   }
 }
 
+// This would run out of time if each account's climb went all the way to the top.
+test "the longest chain of subsidiaries is allowed, and the longest loop isn't" {
+  (last, rule) = each<(book.Id?, Str)>((none, ""), ("a0", "no account is its own subsidiary"))
+  expect broken_by("analyst", company(), state => {
+    for n in 0..49_997 { state.accounts.put("a{n}", account("ann", "a{n + 1}")) }
+    state.accounts.put("a49997", account("ann", last))
+  }) == rule
+}
+
 test "only the director changes owners" {
   (user, rule) = (each("analyst", "manager", "admin", ""), "only the director changes owners")
   expect broken_by(user, company(), state => give(edit state, ["top", "sub"], "bo")) == rule

@@ -143,6 +143,10 @@ fn main() {
   refused = analyst.send("/accounts", web.Request { method: "POST", body: :json(one_more) })
   if refused.status() != 409 { panic("the limit on accounts wasn't kept") }
 
+  too_many = json.encode(Accounts { accounts: accounts + [Account { ..accounts[0], id: "extra" }] })
+  too_large = analyst.send("/accounts", web.Request { method: "POST", body: :json(too_many) })
+  if too_large.status() != 413 { panic("the limit on an upload wasn't kept") }
+
   proposal = analyst.post_json<Proposal>("/proposals", "\{}")
   _ = director.post("/proposals/{proposal.id}/accept", :json("\{}"))
   _ = exec.stop(server, :kill, 0s)
