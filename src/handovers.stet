@@ -99,8 +99,6 @@ fn own_handovers(state: State, person: Str) -> List<HandoverView> {
 
   var handovers = List<HandoverView>()
   for id in state.proposals.all_with_key(it => it.status, "accepted").reversed().keys() {
-    invariant every own in handovers { is_own(state, person, own) }
-
     if handovers_of(state, id).get(person) is some(own) { handovers.push(view(id, person, own)) }
   }
 

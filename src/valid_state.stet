@@ -14,12 +14,6 @@ pub proof fn new_state_is_valid() { claim State {}.is_valid() }
 pub proof fn each_change_keeps_it_valid(before: State, after: State) {
   require before.is_valid(), after.follows_from(before)
   claim after.is_valid()
-
-  prove every id: Text {
-    if after.proposals.row(id) is not none { after.has_plan(id) }
-  } by {
-    if after.keeps_proposal(before, id) { plan_carries_over(before, after, id) }
-  }
 }
 
 spec fn State.follows_from(self, before: State) -> Bool {
@@ -87,17 +81,6 @@ spec fn State.keeps_proposal(self, before: State, id: Text) -> Bool {
     and now.report == was.report
     and now.revision == was.revision
     and @moves.row(id) == before.moves.row(id)
-}
-
-proof fn plan_carries_over(before: State, after: State, id: Text) {
-  require before.has_plan(id), after.keeps_proposal(before, id)
-  require after.revision > before.revision
-    or (after.revision == before.revision and after.has_inputs_of(before))
-  claim after.has_plan(id)
-
-  prove every plan: Plan {
-    if before.is_plan_of(id, plan) { after.is_plan_of(id, plan) }
-  }
 }
 
 // The stored accounts are just those that the plan was made from, each with its proposed owner.

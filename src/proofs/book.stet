@@ -144,14 +144,11 @@ proof fn tops_name_families(book: Book, tops: Map<Text, Text>) {
       and (not is_undivided(book) or book.get(id)?.owner == book.get(top)?.owner)
   } by {
     what_a_top_is(book, id, top)
-    one_level(book, top)
-    has_one_top(book, top, top, tops[top])
   }
 
   prove every id, account in book {
     if account.parent is some(parent) { tops.get(parent) == tops.get(id) }
   } by {
-    one_level(book, id)
     if account.parent is some(above) { has_one_top(book, above, tops[above], tops[id]) }
   }
 }
@@ -160,7 +157,6 @@ pub proof fn related_by_tops(book: Book, tops: Map<Text, Text>, a: Text, b: Text
   require names_families(book, tops), tops.has(a), tops.has(b)
   claim are_related(book, a, b) == (tops[a] == tops[b])
 
-  prove has_top(book, a, tops[a]) and has_top(book, b, tops[b])
   prove every top: Text {
     if has_top(book, a, top) and has_top(book, b, top) { tops[a] == tops[b] }
   } by {
