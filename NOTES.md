@@ -6,10 +6,11 @@
 - **What if the uploaded accounts already divide a family?** Here the upload is refused, so that no family is ever stored divided. The director records an acquisition across owners, and that has to wait while the acquired accounts have a deal near closing.
 - **Which region counts for a family that spans several?** Here it's the top parent's.
 - **May the director accept a proposal that has conflicting pins or unmet targets?** Here yes, but only by stating how many of each it reports.
+- **May the director remove an account that has a deal near closing?** Here yes. An analyst could then upload it again with another owner, which gets around rule 3. So does clearing the deal's date.
 
 ## Rules that must always hold
 1. Every account has exactly one owner, and after a reshuffle that's someone on the roster.
-2. A corporate family is never divided.
+2. A corporate family is never divided, and no account is its own subsidiary.
 3. An account with a deal near closing stays with its representative, unless that person is leaving.
 4. Conflicting pins and unmet workload targets are always reported before acceptance.
 5. Only the director changes owners, and accepting a proposal makes exactly the moves that it showed, all at once.

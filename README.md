@@ -61,16 +61,42 @@ A *planner* is an analyst, a manager or a director. Errors look like `{"error": 
 There can be 50,000 accounts, 1,000 representatives, 50,000 pins and 100 unaccepted proposals. A proposal takes about a second or less for 5,000 accounts, and from 1 to 12 seconds at those limits.
 
 ## How sure it is
-**Proved,** of the functions that build a proposal from the accounts, roster and pins that they're given:
-- Every pin that the proposal doesn't follow is in its report.
-- A target is reported as unmet exactly when the accounts proposed for that person add up to a workload outside its tolerance.
-- The moves are exactly the accounts whose proposed owner differs from their current one.
-- Everyone on the roster, and everyone who loses an account, has a handover list with exactly their own moves.
+The numbers are those of the rules in NOTES.md.
 
-**Checked at run time:**
-- Before a proposal is returned, each account has an owner on the roster, shares its parent's owner, and stays put if it has a deal near closing and its owner isn't leaving. It's proved that no answer skips this check.
-- No change is saved, by any route, if it divides a family, moves such a deal, or changes an owner without the director. Nor is an acceptance, unless the proposal is open, its warnings are acknowledged and all of its moves are made.
+**Proved of the stored data,** for every route, including any that's added later:
+- Each account has one owner, and after an acceptance that's someone on the roster (1).
+- Each account's parent exists and has the same owner, so no family is divided (2).
+- An account with a deal near closing doesn't change owner, unless the owner is missing from the roster (3).
+- A proposal's report describes its own moves. It has just the pins that they don't follow or that disagree with another on the family, the workload that they leave each person on the roster with, and just the targets that those miss (4).
+- A proposal is only accepted while the accounts, roster and pins are those that it was made from, and only with the right count of each kind of warning (4).
+- An acceptance makes all of the proposal's moves, and changes nothing else about any account (5).
+- A proposal and its moves never change, except that it's accepted. After that it's kept as it is (4, 5, 6).
+- A pin is removed with its account.
 
-**Only tested:** which deals count as near closing; following pins and regions; a conflict's cause, and reporting a followed pin that another disagrees with; when a proposal goes stale; that an acceptance makes no other moves; reading the stored data and writing the replies; roles; and crashes and races.
+**Proved of single functions:**
+- The search's answer keeps rules 1 to 3, if the families that it's given are undivided.
+- Parents are followed to the right top parent, and that only fails on a loop or a missing parent.
+- An accepted proposal has a handover list for everyone on its roster, and for each move's old and new owner. A list has exactly that person's moves (6).
+- The lists that are built for a representative have only their own moves, from accepted proposals.
+
+**Where the proofs stop:**
+- They start from an empty store, and take the store library's word for what it does. So they don't cover data that an earlier version saved.
+- They're about calls that return, and don't show that a request succeeds or that nothing panics.
+- They end before a reply is written, and don't say that a route saves what was sent to it or passes on the right caller.
+- They take from the code which deals are near closing, and from the stored data each deal's date. An analyst can clear that date, and the director can remove the account.
+
+**Checked at run time.** No change is saved, by any route, if it:
+- makes a loop of parents (2)
+- changes an owner or accepts a proposal without the director (5), or changes users, the roster or pins without the right role
+- leaves a removed manager's pins behind, or goes over a limit.
+
+What's proved of the stored data is checked on each change as well, which covers older data as it's changed. A report is the exception: it's checked at acceptance, and only for its workloads, its unmet targets and the pins that weren't followed. Each answer of the search is also checked against rules 1 to 3.
+
+**Only tested:**
+- That valid uploads, proposals and acceptances succeed, and that the replies match what's stored. Generated companies are taken through a whole reshuffle, and judged by the replies alone.
+- Which deals count as near closing, and following pins and regions.
+- A conflict's cause, `leaving`, `outside_region`, and each workload's `current`, `target` and `tolerance_percent`.
+- Who may call each route, and that no reply tells a representative about an unaccepted proposal or someone else's moves.
+- Crashes and races.
 
 The balancing is a heuristic, and is only tested too. It can make more moves than the fewest possible, or miss a target that could have been met, which it then reports. On small, hard problems that can be solved, a test requires it to meet every target in 95% of them, with at most 15% more moves in all than an exhaustive search.
