@@ -194,6 +194,19 @@ test "the director removes an account once it has no subsidiaries" {
   })
 }
 
+test "an account with a deal near closing can't be removed and uploaded for someone else" {
+  with_server(() => {
+    team = set_up()
+    removal = team.director.delete("/accounts/bolt")
+    expect removal.status() == 409 and removal.text_at("error") == "deal_closing"
+
+    for_bo = `{"accounts":[{"id":"bolt","name":"Bolt","region":"west","workload":15,"owner":"bo"}]}`
+    expect team.analyst.post("/accounts", for_bo).text_at("error") == "owner_changed"
+    expect team.owner_of("bolt") == "ann"
+    expect team.director.delete("/accounts/echo").status() == 204  // Its owner is leaving.
+  })
+}
+
 // ---- The roster
 
 test "an analyst replaces the whole roster, which can't be empty or have someone twice" {
