@@ -323,9 +323,9 @@ pub State is saved_state.Stored {
     tx.guard_rule("only the director changes owners", owners_kept or role == :director)
 
     today = time.date(tx.now)
-    deals_stay = accounts.all_changes(before.accounts, (_, was, now) => match (was, now) {
-      (some(from), some(to)) => from.owner == to.owner or not before.must_stay(from, today)
-      else => true
+    deals_stay = accounts.all_changes(before.accounts, (_, was, now) => match was {
+      some(account) => now?.owner == account.owner or not before.must_stay(account, today)
+      none => true
     })
 
     tx.guard_rule("a deal near closing stays with its representative", deals_stay)

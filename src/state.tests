@@ -138,6 +138,14 @@ test "a deal near closing stays with its representative, unless they're leaving"
   expect broken_by("director", before, state => give(edit state, ["top", "sub"], "bo")) == rule
 }
 
+test "removing an account takes it from its representative too" {
+  var before = company()
+  _ = before.accounts.update("sub", sub => { sub.deal_closes = time.date(Moment.epoch()) })
+  (listed, rule) = each(("ann", "a deal near closing stays with its representative"), ("bo", ""))
+  enroll(edit before, listed)
+  expect broken_by("director", before, state => state.accounts.remove("sub")) == rule
+}
+
 test "only an analyst changes the roster" {
   expect broken_by("analyst", company(), state => enroll(edit state, "bo")) == ""
   expect broken_by("director", company(), state => enroll(edit state, "bo"))
