@@ -6,7 +6,8 @@
 - **What if the uploaded accounts already divide a family?** Here the upload is refused, so that no family is ever stored divided. The director records an acquisition across owners, and that has to wait while the acquired accounts have a deal near closing.
 - **Which region counts for a family that spans several?** Here it's the top parent's.
 - **May the director accept a proposal that has conflicting pins or unmet targets?** Here yes, but only by stating how many of each it reports.
-- **May the director remove an account that has a deal near closing?** Here yes. An analyst could then upload it again with another owner, which gets around rule 3. So does clearing the deal's date.
+- **Should an upload that leaves out `deal_closes` or `parent` clear it?** Here it does, with no warning. So after an upload that was only meant to update workloads, a proposal can move a deal, or part a subsidiary from its parent. It could instead keep what's left out, and clear only on `null`.
+- **May an analyst alone clear or put off a deal that's near closing?** Here yes, since that's how a deal is recorded as won, lost or delayed, but it also gets around rule 3. It could instead need the director, or be listed in the next proposal.
 
 ## Rules that must always hold
 1. Every account has exactly one owner, and after a reshuffle that's someone on the roster.

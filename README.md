@@ -45,7 +45,7 @@ A *planner* is an analyst, a manager or a director. Errors look like `{"error": 
 | `POST /accounts` | analyst | Adds or replaces the listed accounts, all or none. `owner` is only needed for a new one, and can't be changed here |
 | `GET /accounts`, `GET /accounts/:id` | planner | The list takes `owner`, `limit`, and a page's `next` as `from` |
 | `PUT /accounts/:id/parent` | director | Records an acquisition by `parent`, whose owner takes the account and its subsidiaries |
-| `DELETE /accounts/:id` | director | Removes an account that has no subsidiaries |
+| `DELETE /accounts/:id` | director | Removes an account that has no subsidiaries, and isn't held by a deal near closing |
 | `PUT /roster` | analyst | Replaces the roster. A target is met within its `tolerance_percent`, which is 10 by default |
 | `GET /roster`, `GET /pins` | planner | |
 | `PUT /accounts/:id/pin`, `DELETE /accounts/:id/pin` | manager | Sets or withdraws their own pin |
@@ -66,7 +66,7 @@ The numbers are those of the rules in NOTES.md.
 **Proved of the stored data,** for every route, including any that's added later:
 - Each account has one owner, and after an acceptance that's someone on the roster (1).
 - Each account's parent exists and has the same owner, so no family is divided (2).
-- An account with a deal near closing doesn't change owner, unless the owner is missing from the roster (3).
+- An account with a deal near closing isn't removed and doesn't change owner, unless the owner is missing from the roster (3).
 - A proposal's report describes its own moves. It has just the pins that they don't follow or that disagree with another on the family, the workload that they leave each person on the roster with, and just the targets that those miss (4).
 - A proposal is only accepted while the accounts, roster and pins are those that it was made from, and only with the right count of each kind of warning (4).
 - An acceptance makes all of the proposal's moves, and changes nothing else about any account (5).
@@ -83,7 +83,7 @@ The numbers are those of the rules in NOTES.md.
 - They start from an empty store, and take the store library's word for what it does. So they don't cover data that an earlier version saved.
 - They're about calls that return, and don't show that a request succeeds or that nothing panics.
 - They end before a reply is written, and don't say that a route saves what was sent to it or passes on the right caller.
-- They take from the code which deals are near closing, and from the stored data each deal's date. An analyst can clear that date, and the director can remove the account.
+- They take from the code which deals are near closing, and from the stored data each deal's date. An analyst's upload can change or clear that date, as it can an account's parent.
 
 **Checked at run time.** No change is saved, by any route, if it:
 - makes a loop of parents (2)

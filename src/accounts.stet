@@ -99,8 +99,12 @@ fn acquire(director: Director, request: Request, id: Id, sent: Acquisition) -> R
 // This is the director's, or an analyst could change an owner by removing the account and
 // uploading it again.
 fn remove(director: Director, request: Request, id: Id) -> Response {
-  database.write(request, director.by, (state, _) => {
-    if not state.accounts.has(id) { fail error.not_found() }
+  database.write(request, director.by, (state, tx) => {
+    account = error.found(state.accounts.get(id))
+    if state.must_stay(account, time.date(tx.now)) {
+      return refuse(Refusal { reason: :deal_closing, account: id })
+    }
+
     if state.accounts.count_by(it => it.parent, id) > 0 {
       return refuse(Refusal { reason: :has_subsidiaries, account: id })
     }

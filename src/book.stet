@@ -46,7 +46,7 @@ pub table Reason   | status: u16 | message: Str {
   parent_loop      | 409         | "This account would be its own subsidiary."
   family_divided   | 409         | "This account would have a different owner from its parent."
   owner_changed    | 409         | "An upload can't change an account's owner."
-  deal_closing     | 409         | "This account has a deal near closing, so it can't change owner."
+  deal_closing     | 409         | "This account has a deal near closing, so it stays with its owner."
   has_subsidiaries | 409         | "This account has subsidiaries."
 }
 

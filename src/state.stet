@@ -176,7 +176,7 @@ fn State.is_leaving(self, id: Str) -> Bool {
   @representatives.size() > 0 and not @representatives.has(id)
 }
 
-fn State.must_stay(self, account: Account, today: time.Date) -> Bool {
+pub fn State.must_stay(self, account: Account, today: time.Date) -> Bool {
   account.is_closing(today) and not @is_leaving(account.owner)
 }
 
