@@ -3,14 +3,13 @@
 import exec
 import json { Json }
 import random
-import settings
 import web
+import ./harness { hire, log_in, start }
 
 const account_count = 50_000
 const people = 1_000
 const leavers = 50
 const regions = 20
-const password = "a long password"
 
 data Account is Json {
   id: Text,
@@ -25,41 +24,10 @@ data Account is Json {
 data Accounts is Json { accounts: List<Account>, next: Text? = none }
 data Person { id: Text, name: Text, regions: List<Text>, target: Int }
 data Roster is Json { representatives: List<Person> }
-data Session is Json { token: Text }
 data Proposal is Json { id: Text, moved_accounts: Int }
 data Move { account: Text }
 data Handover { hands_over: List<Move>, takes_on: List<Move> }
 data Handovers is Json { handovers: List<Handover> }
-
-fn start() -> exec.Child {
-  program = settings.program("PROGRAM") else panic("PROGRAM isn't set")
-  options = exec.Start {
-    output: :pipe,
-    overrides: exec.any_environment(),
-    env: [
-      exec.Variable { name: "ADMIN_NAME", value: "admin" },
-      exec.Variable { name: "ADMIN_PASSWORD", value: password },
-    ],
-  }
-
-  :started(server) = exec.start(program, options) else panic("the server didn't start")
-  if Exec.stream(server, :output)?.next() is none { panic("the server didn't start") }
-  server
-}
-
-fn log_in(name: Str) -> web.Client {
-  url = settings.url("URL") else panic("URL isn't set")
-  var api = web.Client { site: web.site(url), timeout: 120s }
-  login = json.object().put("name", name).put("password", password).finish()
-  api.auth = web.bearer_from_secret(api.post_json<Session>("/login", login).token, url)
-  api
-}
-
-fn hire(admin: web.Client, role: Str) -> web.Client {
-  user = json.object().put("name", role).put("password", password).put("role", role).finish()
-  _ = admin.post("/users", :json(user))
-  log_in(role)
-}
 
 // People are numbered. The first few are new, and those numbered past the roster are leaving.
 fn make_accounts() -> List<Account> {
