@@ -32,8 +32,9 @@ pub fn log_in(name: Str) -> web.Client {
   api
 }
 
-pub fn hire(admin: web.Client, role: Str) -> web.Client {
-  user = json.object().put("name", role).put("password", password).put("role", role).finish()
+pub fn hire(admin: web.Client, role: Str, own_name: Str? = none) -> web.Client {
+  name = own_name else role
+  user = json.object().put("name", name).put("password", password).put("role", role).finish()
   _ = admin.post("/users", :json(user))
-  log_in(role)
+  log_in(name)
 }
