@@ -16,6 +16,8 @@ data Person { id: Text, name: Text, regions: List<Text>, target: Int }
 data Roster is Json { representatives: List<Person> }
 data Conflict { cause: Text }
 data Proposal is Json { id: Text, moved_accounts: Int, pin_conflicts: List<Conflict> }
+data Handover { representative: Text }
+data Handovers is Json { handovers: List<Handover> }
 
 fn long_id(kind: Str, number: Int) -> Text { "{kind}{number}".pad_end(64, 'x') }
 
@@ -42,19 +44,21 @@ fn roster(kind: Str) -> Text {
   json.encode(Roster { representatives })
 }
 
-// Fails unless the status is 2xx.
+// Fails unless the status is 2xx. A write with a key has its reply saved too.
 fn call(api: web.Client, method: Str, path: Url, body: Str? = none) -> web.Response {
+  key = "{Random.below(1 << 62)}"
   api.request(path, web.Request {
     method,
+    headers: [("idempotency-key", key)],
     body: if body is some(text) { :json(text) } else { :empty },
     max_body: 128 << 20,
   })
 }
 
 fn main() {
-  server = start()
+  var server = start()
   admin = log_in("admin")
-  analyst = hire(admin, "analyst")
+  (analyst, director) = (hire(admin, "analyst"), hire(admin, "director"))
   manager = hire(admin, "manager", long_id("manager", 0))
   accounts = List.filled_by(account_count, number => account(number))
   _ = call(analyst, "POST", "/accounts", json.encode(Accounts { accounts }))
@@ -69,6 +73,18 @@ fn main() {
   if proposal.moved_accounts != account_count or proposal.pin_conflicts.size != account_count {
     panic("the proposal doesn't have every account and every pin")
   }
+
+  path: Url = "/proposals/{proposal.id}"
+  for page in ["accounts", "roster", "pins", "proposals"] { _ = call(director, "GET", "/{page}") }
+  _ = call(director, "GET", "{path}/moves")
+  _ = call(director, "POST", "{path}/accept", "\{\"pin_conflicts\":{account_count}}")
+
+  _ = exec.stop(server, :kill, 0s)
+  server = start()
+  _ = call(director, "GET", path)
+  lists = json.decode<Handovers>(call(director, "GET", "{path}/handovers").body).handovers
+  if lists.size != people + account_count { panic("someone has no handover list") }
+  _ = call(director, "GET", "{path}/handovers/{lists[0].representative}")
 
   if exec.stop(server, :term, 10s) is not :exited(0) { panic("the server didn't stop cleanly") }
 }
