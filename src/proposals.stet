@@ -14,7 +14,9 @@ import ./state { Acceptance, database, Proposal, State, Status }
 
 pub fn add_routes(edit router: http.Router<Text>) {
   router.write("DELETE /proposals/:id", discard)
-  router.with(http.Options { cpu: 60s, time_limit: 120s }, group => {
+
+  // A proposal holds the whole company in memory. test/longest.stet makes the one that needs most.
+  router.with(http.Options { cpu: 60s, time_limit: 120s, memory: 1 << 30 }, group => {
     group.write("POST /proposals", propose)
     group.read("GET /proposals", list)
     group.read("GET /proposals/:id", show)

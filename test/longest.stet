@@ -44,7 +44,7 @@ fn roster(kind: Str) -> Text {
   json.encode(Roster { representatives })
 }
 
-// Fails unless the status is 2xx. A write with a key has its reply saved too.
+// Fails unless the status is 2xx. The key is there because the store keeps more for such a write.
 fn call(api: web.Client, method: Str, path: Url, body: Str? = none) -> web.Response {
   key = "{Random.below(1 << 62)}"
   api.request(path, web.Request {
