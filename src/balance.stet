@@ -20,11 +20,11 @@ const max_effort = 200_000_000
 const usual_steps = 20  // See `Goal.cost`.
 
 // Returns the representative for each family, who is one of its choices.
-pub fn assign(families: [Family], goals: [Goal]) -> List<Size> {
+pub fn assign(families: [Family], goals: [Goal], effort: Int = max_effort) -> List<Size> {
   claim result.size == families.size
   claim every index, family in families { family.choices.has(result[index]) }
 
-  var search = Search(families, goals)
+  var search = Search(families, goals, effort)
   search.make_single_moves()
   var spread = copy search
   search.make_double_moves()
@@ -35,9 +35,9 @@ pub fn assign(families: [Family], goals: [Goal]) -> List<Size> {
   // that weren't worth making.
   exact_goals =
     goals.map(goal => Goal { ..goal, band: Band { low: goal.target, high: goal.target } })
-  spread.aim_at(exact_goals, steps: 200)
+  spread.aim_at(exact_goals, steps: 200, effort)
   spread.make_single_moves()
-  spread.aim_at(goals, usual_steps)
+  spread.aim_at(goals, usual_steps, effort)
   spread.make_single_moves()
   spread.make_double_moves()
   if spread.score() < search.score() { spread.holders } else { search.holders }
@@ -84,19 +84,20 @@ type Search {
   holders: List<Size>,  // by family
   loads: List<Int>,     // by representative
   steps: Int = usual_steps,
-  effort_left: Int = max_effort,
+  effort_left: Int,
 }
   // However the search is tuned, it never gives a family to someone who may not have it.
   claim @holders.size == @families.size
   claim every index, family in @families { family.choices.has(@holders[index]) }
 
 // Leaves each family with its owner if it may stay, and places the others.
-fn Search.new(families: [Family], goals: [Goal]) -> Search {
+fn Search.new(families: [Family], goals: [Goal], effort: Int) -> Search {
   var search = Search {
     families,
     goals: copy goals,
     holders: families.map(family => family.choices[0]),  // until each is placed
     loads: List.filled(goals.size, 0),
+    effort_left: effort,
   }
 
   var unplaced = List<Size>()
@@ -122,10 +123,10 @@ fn Search.new(families: [Family], goals: [Goal]) -> Search {
   search
 }
 
-fn Search.aim_at(edit self, goals: [Goal], steps: Int) {
+fn Search.aim_at(edit self, goals: [Goal], steps: Int, effort: Int) {
   @goals = copy goals
   @steps = steps
-  @effort_left = max_effort
+  @effort_left = effort
 }
 
 spec fn Search.may_move(self, family: Size, to: Size) -> Bool {

@@ -61,6 +61,17 @@ test "work crosses several regions to reach someone who has room" {
   expect loads.all(load => 95 <= load <= 105)
 }
 
+fn first_people(count: Size) -> List<Size> { List.filled_by(count, person => Size(person)) }
+
+// At 50,000 accounts and 1,000 people, the usual effort also weighs each move just four times.
+test "a team that doubles meets its targets, even if the search runs out of effort" {
+  families = List.filled_by(500, index => family(1, Size(index % 5), first_people(10)))
+  goals = List.filled(10, Goal { target: 50, band: Band { low: 45, high: 55 } })
+  holders = assign(families, goals, effort: 4 * 500 * 10)
+  expect loads_of(families, goals, holders) == [55, 55, 55, 55, 55, 45, 45, 45, 45, 45]
+  expect moves_in(families, holders) == 225
+}
+
 // A small problem, for three representatives.
 type Person = Size where it < 3
 type Small = Int where 0 <= it <= 20
