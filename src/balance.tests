@@ -96,6 +96,17 @@ test "if the owners meet the targets and may stay, nothing moves" (drawn: List<D
   expect assign(families, exact(loads_of(families, exact([0, 0, 0]), owners))) == owners
 }
 
+type Effort = Int where 1 <= it <= 2_000
+
+test "with any effort, equal accounts meet any targets that they add up to" (
+  accounts: List<(Person?, Person)>,
+  effort: Effort,
+) {
+  families = accounts.map(((owner, _)) => family(1, owner, [0, 1, 2]))
+  targets = loads_of(families, exact([0, 0, 0]), accounts.map(((_, person)) => Size(person)))
+  expect loads_of(families, exact(targets), assign(families, exact(targets), effort)) == targets
+}
+
 // Tries every assignment, and returns the fewest moves among those that meet all of the targets.
 fn fewest_moves(families: [Family], goals: [Goal]) -> Int? {
   var fewest: Int? = none
