@@ -39,6 +39,7 @@ pub fn assign(families: [Family], goals: [Goal], effort: Int = max_effort) -> Li
   spread.make_single_moves()
   spread.aim_at(goals, usual_steps, effort)
   spread.make_single_moves()
+  if spread.effort_left <= 0 { spread.make_last_moves() }
   spread.make_double_moves()
   if spread.score() < search.score() { spread.holders } else { search.holders }
 }
@@ -208,6 +209,14 @@ fn Search.make_single_moves(edit self) {
         queue.push(move, is_worth_more)
       }
     }
+  }
+}
+
+// Weighs each family once more, and moves it if that helps at all. It's for when there's no effort
+// left to take the most worthwhile first, since meeting targets comes before moving few accounts.
+fn Search.make_last_moves(edit self) {
+  for index in 0..@families.size {
+    if @best_move(index) is some(move) and move.effect.helps() { @move(move.family, move.to) }
   }
 }
 
