@@ -39,6 +39,11 @@ test "if there's too much work or too little, the miss is shared" {
   expect (loads[0] - loads[1]).abs() <= 10
 }
 
+test "a miss of many times the targets is shared too" {
+  (families, goals) = (List.filled(20, family(100, 0, [0, 1])), exact([100, 100]))
+  expect loads_of(families, goals, assign(families, goals)) == [1_000, 1_000]
+}
+
 test "two families are swapped if neither can move alone" {
   families = [family(7, 0, [0, 1]), family(5, 0, [0]), family(5, 1, [0, 1]), family(3, 1, [1])]
   expect assign(families, exact([10, 10])) == [1, 0, 0, 1]
