@@ -101,6 +101,20 @@ test "if the owners meet the targets and may stay, nothing moves" (drawn: List<D
   expect assign(families, exact(loads_of(families, exact([0, 0, 0]), owners))) == owners
 }
 
+// Twenty of the largest make the most work that a company can have.
+type Heavy = Int where 1 <= it <= 2_500_000_000
+
+test "equal targets get equal work, to within a family and a step, whatever their size" (
+  owners: [Person?; 20],
+  workload: Heavy,
+  target: roster.Target,
+) {
+  families = owners.map(owner => family(workload, owner, [0, 1, 2]))
+  goals = exact([target, target, target])
+  loads = loads_of(families, goals, assign(families, goals)).sorted()
+  expect loads[2] - loads[0] <= workload + max(target / 20, 1)
+}
+
 type Effort = Int where 1 <= it <= 2_000
 
 test "with any effort, equal accounts meet any targets that they add up to" (
