@@ -56,16 +56,16 @@ fn Family.moved_with(self, person: Size) -> Int {
 // How bad it is to have this workload. Each unit outside the band costs 1, and 1 more for each
 // whole step that it is from the band, where the target is `steps` steps long. So if the targets
 // can't all be met, a large miss is shared out, but nothing is moved just to even out small ones.
-fn Goal.cost(self, load: Int, steps: Int) -> Int {
+fn Goal.cost(self, load: Int, steps: Int) -> i128 {
   miss = max(@band.low - load, load - @band.high)
   if miss <= 0 { return 0 }
   step = max(@target / steps, 1)
-  whole_steps = min(miss / step, 4 * steps)  // The cost stops steepening, so it can't overflow.
-  (whole_steps + 1) * miss - step * whole_steps * (whole_steps + 1) / 2
+  whole_steps = miss / step
+  i128(whole_steps + 1) * i128(2 * miss - step * whole_steps) / 2
 }
 
 // What some moves would add to the cost, and to the number of accounts moved. Less is better.
-data Effect { cost: Int = 0, moved: Int = 0 }
+data Effect { cost: i128 = 0, moved: Int = 0 }
 Effect is Ordered
 
 fn Effect.helps(self) -> Bool { self < Effect {} }
@@ -148,12 +148,12 @@ fn Search.move(edit self, family: Size, to: Size) {
   @place(family, to)
 }
 
-fn Search.cost_of_adding(self, person: Size, workload: Int) -> Int {
+fn Search.cost_of_adding(self, person: Size, workload: Int) -> i128 {
   (goal, load) = (@goals[person], @loads[person])
   goal.cost(load + workload, @steps) - goal.cost(load, @steps)
 }
 
-fn Search.cost_of(self, person: Size) -> Int { @goals[person].cost(@loads[person], @steps) }
+fn Search.cost_of(self, person: Size) -> i128 { @goals[person].cost(@loads[person], @steps) }
 
 fn Search.score(self) -> Effect {
   var total = Effect {}
