@@ -1,5 +1,6 @@
 // Who may do what. A handler takes one of these callers, so a request is refused before its body
-// is read. A user's role never changes, and `State.rules` tests it again as a change is saved.
+// is read. A user's role never changes. `State.rules` tests it again for a change of users, owners,
+// the roster or pins, and for an acceptance.
 import error
 import server/http { SignedIn }
 import server/verbs { NoDatabase }

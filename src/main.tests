@@ -693,7 +693,12 @@ fn set_up_team(name: Str) -> Customer {
       (manager, "POST /proposals/:id/accept"),
       (manager, "POST PUT DELETE /accounts/* except /accounts/:id/pin"),
       (manager, "PUT /roster"),
+      (manager, "DELETE /proposals/:id"),
       (director, "PUT /roster"),
+      (director, "POST /accounts"),
+      (director, "PUT DELETE /accounts/:id/pin"),
+      (director, "DELETE /proposals/:id"),
+      (admin, "/* except /users/* /me/password /login /logout /healthz"),
     ],
   }
 }

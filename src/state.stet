@@ -339,6 +339,12 @@ pub State is saved_state.Stored {
 
     tx.guard_rule("a manager pins real accounts, in their own name", own_pins)
 
+    may_withdraw = pins.all_changes(before.pins, ((_, manager), _, now) => {
+      now is not none or manager == tx.user_id or role == :director or not users.has(manager)
+    })
+
+    tx.guard_rule("only its manager or the director withdraws a pin", may_withdraw)
+
     no_stray_pins = accounts.all_changes(before.accounts, (id, _, now) => {
       now is not none or pins.count_under(id) == 0
     })

@@ -160,6 +160,24 @@ test "a manager pins real accounts, in their own name" {
   expect broken_by("analyst", company(), state => state.pins.put(("sub", "analyst"), "bo")) == rule
 }
 
+test "only its manager or the director withdraws a pin, unless the manager is removed" {
+  var before = company()
+  before.users.insert("rival", User { name: "rival", role: :manager })
+  before.pins.put(("sub", "manager"), "bo")
+  user = each("manager", "director", "rival", "analyst", "representative", "admin", "")
+  expect broken_by(user, before, state => state.pins.remove(("sub", "manager")))
+    == if user is "manager" | "director" {
+      ""
+    } else {
+      "only its manager or the director withdraws a pin"
+    }
+
+  expect broken_by("admin", before, state => {
+    state.users.remove("manager")
+    state.pins.remove(("sub", "manager"))
+  }) == ""
+}
+
 test "a pin is removed with its account, and with its manager" {
   var before = company()
   before.pins.put(("sub", "manager"), "bo")
