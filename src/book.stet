@@ -216,6 +216,11 @@ pub fn read_upload(take book: Book, rows: [Row]) -> Book {
 // parent's owner along with its own subsidiaries.
 pub fn acquire(take book: Book, id: Id, parent: Id, today: time.Date) -> Book {
   require book.has(id)
+  claim if succeeds { result.get(id)?.parent == parent }
+  claim if succeeds {
+    every _, account in result { account.owner == (old book).get(parent)?.owner }
+  }
+
   claim if succeeds and is_undivided(old book) { leaves_undivided(old book, result) }
   claim if succeeds {
     every member, account in result {

@@ -138,6 +138,10 @@ pub fn State.save_accounts(edit self, changed: Book) {
 
 // After the table's own `remove_range`, a proof can't tell whether the revision has gone up.
 pub fn State.remove_pins(edit self, keys: [(Text, Text)]) {
+  claim every key: (Text, Text) {
+    @pins.row(key) == if keys.has(key) { none } else { (old self).pins.row(key) }
+  }
+
   claim @pins.has_same_origin((old self).pins)
 
   for key in keys { @pins.remove(key) }
@@ -183,13 +187,13 @@ pub fn State.must_stay(self, account: Account, today: time.Date) -> Bool {
 // A proposal goes stale when its inputs change, or when a deal that it would move comes near
 // closing.
 pub fn State.status_of(self, id: Str, today: time.Date) -> Status {
-  claim if result is :open {
-    @proposals.row(id) is some(proposal)
+  claim (result is :accepted) == (@proposals.row(id)?.accepted is not none)
+  claim (result is :open)
+    == (@proposals.row(id) is some(proposal)
       and proposal.accepted is none
       and proposal.revision == @revision
       and @moves.row(id) is some(moves)
-      and every move in moves { not @must_stay(move.account, today) }
-  }
+      and every move in moves { not @must_stay(move.account, today) })
 
   (revision, is_accepted) = @proposals.read(
     id,
