@@ -2,8 +2,10 @@
 
 ## Open questions for the owner
 - **How near is "near closing"?** SPEC.md doesn't say. Here it's a deal that's expected within 30 days of today in UTC, or that's overdue and still open.
-- **Who is leaving?** Here it's anyone who owns an account and isn't on the new roster. So a misspelled id makes a leaver, and every proposal lists the leavers for the director to check.
+- **Who is leaving?** Here it's anyone who owns an account and isn't on the new roster. So a misspelled id makes a leaver, whose deals can move. Every proposal lists the leavers, but the director needn't acknowledge them.
 - **What if the uploaded accounts already divide a family?** Here the upload is refused, so that no family is ever stored divided. The director records an acquisition across owners, and that has to wait while the acquired accounts have a deal near closing.
+- **Should an acquisition work like a reshuffle?** Here it makes no handover list, so neither representative is told. It also waits for a deal whose owner is leaving, which rule 3 would let move.
+- **If the targets can't all be met, should as many as possible be?** Here the miss is shared instead. With 200 targets that were 15% too low, 53 people met theirs beforehand, and nobody did after 294 moves.
 - **Which region counts for a family that spans several?** Here it's the top parent's.
 - **May the director accept a proposal that has conflicting pins or unmet targets?** Here yes, but only by stating how many of each it reports.
 - **Should an upload that leaves out `deal_closes` or `parent` clear it?** Here it does, with no warning. So after an upload that was only meant to update workloads, a proposal can move a deal, or part a subsidiary from its parent. It could instead keep what's left out, and clear only on `null`.
@@ -29,6 +31,7 @@
 - An uploaded row replaces the whole account apart from its owner, so leaving out `parent` or `deal_closes` clears it. Accounts that an upload doesn't list are left alone.
 - `deal_closes` is the date of the account's earliest open deal. The analyst clears it once the deal is won or lost.
 - An account's owner needn't be on the roster when it's uploaded. Ids and regions are compared exactly, including their case.
-- An acquisition takes effect at once and makes no handover list. Its reply lists the accounts that were acquired.
+- An acquisition takes effect at once. Its reply lists the accounts that were acquired.
+- An account with a deal near closing can't be removed, unless its owner is leaving.
 - Removing an account or a manager removes their pins.
 - The administrator takes no part in a reshuffle, but chooses each user's role and first password, and so has to be trusted with all of it. A role can't be changed: remove the user and add them again.

@@ -58,7 +58,7 @@ A *planner* is an analyst, a manager or a director. Errors look like `{"error": 
 | `GET /me/handovers` | representative | Their own lists |
 | `GET /healthz` | anyone | |
 
-There can be 50,000 accounts, 1,000 representatives, 50,000 pins and 100 unaccepted proposals. A proposal takes about a second or less for 5,000 accounts, and from 1 to 12 seconds at those limits.
+There can be 50,000 accounts, 1,000 representatives, 50,000 pins and 100 unaccepted proposals. A proposal for 5,000 accounts takes under a second, or up to about 15 seconds if the targets can't be met. At those limits it takes up to about 25 seconds, and may use 1 GiB of memory. Saved proposals are kept in memory too, where 100 that each move 50,000 accounts take 2.5 GB or more.
 
 ## How sure it is
 The numbers are those of the rules in NOTES.md.
@@ -82,6 +82,7 @@ The numbers are those of the rules in NOTES.md.
 **Where the proofs stop:**
 - They start from an empty store, and take the store library's word for what it does. So they don't cover data that an earlier version saved.
 - They're about calls that return, and don't show that a request succeeds or that nothing panics.
+- They don't say that owners only change by an acceptance. The director's acquisition changes them too, with no handover list.
 - They end before a reply is written, and don't say that a route saves what was sent to it or passes on the right caller.
 - They take from the code which deals are near closing, and from the stored data each deal's date. An analyst's upload can change or clear that date, as it can an account's parent.
 
@@ -97,6 +98,6 @@ What's proved of the stored data is checked on each change as well, which covers
 - Which deals count as near closing, and following pins and regions.
 - A conflict's cause, `leaving`, `outside_region`, and each workload's `current`, `target` and `tolerance_percent`.
 - Who may call each route, and that no reply tells a representative about an unaccepted proposal or someone else's moves.
-- Crashes and races.
+- Crashes, races, and a reshuffle at the limits on accounts, representatives and pins.
 
 The balancing is a heuristic, and is only tested too. It can make more moves than the fewest possible, or miss a target that could have been met, which it then reports. On small, hard problems that can be solved, a test requires it to meet every target in 95% of them, with at most 15% more moves in all than an exhaustive search.
