@@ -2,6 +2,7 @@
 // 2027-03-01.
 import json { Json }
 import tasks
+import time
 import server/access_test { Customer }
 import server/request_search
 import server/scenarios { Reply, TestClient, anonymous, as_user, kill, move_clock, day, start }
@@ -9,7 +10,7 @@ import server/two_worlds
 import ./book { Account, Book, Row }
 import ./pins { Pin }
 import ./planner { Inputs }
-import ./samples { Drawn }
+import ./samples { Drawn, in_days }
 
 with scenarios
 
@@ -523,6 +524,127 @@ fn Team.reshuffle_with_cog_at(self, representative: Str) -> Reply {
   accepted
 }
 
+// ---- Slips in an upload
+// Ann owns Acme (20), its subsidiary Labs (10), and Bolt (30), whose deal closes in 10 days.
+
+// `more` is any other members of the row, such as `"parent":null`.
+fn row(id: Str, workload: Int, more: [Str] = []) -> Text {
+  rest = more.map(member => ",{member}").join("")
+  "\{\"id\":\"{id}\",\"name\":\"{id}\",\"region\":\"w\",\"workload\":{workload}{rest}}"
+}
+
+fn Team.send_rows(self, rows: [Text]) -> Reply {
+  @analyst.post("/accounts", "\{\"accounts\":[{rows.join(",")}]}")
+}
+
+fn Team.set_targets(self, targets: [(Str, Int)]) {
+  representatives = targets.map(((id, target)) => Person { id, name: id, regions: ["w"], target })
+  expect @analyst.put("/roster", json.encode(People { representatives })).status() == 204
+}
+
+fn set_up_anns_accounts() -> Team {
+  team = hire_team()
+  expect team.send_rows([
+    row("acme", 20, [`"owner":"ann"`]),
+    row("labs", 10, [`"owner":"ann"`, `"parent":"acme"`]),
+    row("bolt", 30, [`"owner":"ann"`, `"deal_closes":"2027-03-11"`]),
+  ]).status() == 200
+
+  team
+}
+
+data ShownAccount is Json { owner: Text, parent: Text? = none, deal_closes: time.Date? = none }
+
+fn Team.shown(self, id: Str) -> ShownAccount {
+  json.decode<ShownAccount>(@analyst.get("/accounts/{id}").body)
+}
+
+fn Team.moves_of(self, path: Str) -> List<ShownMove> {
+  json.decode<ShownMoves>(@director.get("{path}/moves").body).moves
+}
+
+const acme_and_labs_to_bo: List<ShownMove> = [
+  ShownMove { account: "acme", from: "ann", to: "bo" },
+  ShownMove { account: "labs", from: "ann", to: "bo" },
+]
+
+test "after an upload of just workloads, a deal still stays and a family still travels together" {
+  with_server(() => {
+    team = set_up_anns_accounts()
+    team.set_targets([("ann", 20), ("bo", 40)])
+    expect team.send_rows([row("acme", 20), row("labs", 11), row("bolt", 30)]).body
+      == `{"added":0,"updated":3}`
+    expect team.shown("labs").parent == "acme" and team.shown("bolt").deal_closes == in_days(10)
+
+    path = team.propose()
+    expect team.moves_of(path) == acme_and_labs_to_bo
+    expect json.decode<ShownProposal>(team.director.get(path).body).unmet_targets == [
+      ShownLoad { representative: "ann", proposed: 30 },
+      ShownLoad { representative: "bo", proposed: 31 },
+    ]
+  })
+}
+
+test "a parent and a deal are each kept if left out, cleared by null and replaced by a value" {
+  with_server(() => {
+    team = set_up_anns_accounts()
+    (neither, deal_closes) = (ShownAccount { owner: "ann" }, in_days(60))
+    expect team.send_rows([row("labs", 10, [`"deal_closes":"2027-04-30"`])]).status() == 200
+    expect team.shown("labs") == ShownAccount { ..neither, parent: "acme", deal_closes }
+    expect team.send_rows([row("labs", 10, [`"parent":null`])]).status() == 200
+    expect team.shown("labs") == ShownAccount { ..neither, deal_closes }
+    expect team.send_rows([row("labs", 10, [`"deal_closes":null`])]).status() == 200
+    expect team.shown("labs") == neither
+
+    expect team.send_rows([
+      row("left-out", 1, [`"owner":"ann"`]),
+      row("null", 1, [`"owner":"ann"`, `"parent":null`, `"deal_closes":null`]),
+    ]).status() == 200
+    expect team.shown("left-out") == neither and team.shown("null") == neither
+  })
+}
+
+test "an upload that changes nothing, and leaves out parents and deals, leaves a proposal open" {
+  with_server(() => {
+    team = set_up_anns_accounts()
+    team.set_targets([("ann", 30), ("bo", 30)])
+    path = team.propose()
+    expect team.moves_of(path) == acme_and_labs_to_bo
+    expect team.send_rows([row("acme", 20), row("labs", 10), row("bolt", 30)]).status() == 200
+    expect team.director.get(path).text_at("status") == "open"
+    expect team.accept(path, `{}`).status() == 200
+  })
+}
+
+test "a parent that's kept counts toward a loop" {
+  with_server(() => {
+    team = set_up_anns_accounts()
+    (before, acme) = (team.analyst.get("/accounts").body, row("acme", 20, [`"parent":"labs"`]))
+    refused = team.send_rows([acme, row("labs", 10)])
+    expect refused.status() == 409 and refused.text_at("error") == "parent_loop"
+    expect team.analyst.get("/accounts").body == before
+
+    expect team.send_rows([acme, row("labs", 10, [`"parent":null`])]).status() == 200
+    expect team.shown("acme").parent == "labs" and team.shown("labs").parent is none
+  })
+}
+
+test "an upload of workloads that races with an acquisition never undoes it" {
+  with_server(() => {
+    team = set_up_anns_accounts()
+    statuses = simulate(only: [], () => tasks.map_index(2, i => {
+      if i == 0 {
+        team.send_rows([row("labs", 11)]).status()
+      } else {
+        team.director.put("/accounts/labs/parent", `{"parent":"bolt"}`).status()
+      }
+    }))
+
+    expect statuses == [200, 200] and team.shown("labs").parent == "bolt"
+    expect team.analyst.get("/accounts/labs").int_at("workload") == 11
+  })
+}
+
 // ---- Generated companies
 // The proofs stop at the routes, so this judges a reshuffle by its replies alone.
 
@@ -625,9 +747,7 @@ test "any company's reshuffle is accepted, and does what its proposal showed" (
     for id, account in after {
       was = company.book[id]
       expect company.roster.has(account.owner) and account.owner == after[top_of(after, id)].owner
-      if was.deal_closes is some(date)
-          and date <= samples.in_days(30)
-          and company.roster.has(was.owner) {
+      if was.deal_closes is some(date) and date <= in_days(30) and company.roster.has(was.owner) {
         expect account.owner == was.owner
       }
     }
