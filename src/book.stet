@@ -172,15 +172,27 @@ pub spec fn leaves_undivided(book: Book, changed: Book) -> Bool {
   }
 }
 
-// One account in an upload. It replaces all that's stored for the account, apart from its owner.
+// One account in an upload. `parent` and `deal_closes` are none if they're left out, and
+// `some(none)` if they're null.
 pub data Row {
   id: Id,
   name: Name,
   region: Region,
   workload: Workload,
   owner: Id? = none,
-  parent: Id? = none,
-  deal_closes: time.Date? = none,
+  parent: Id?? = none,
+  deal_closes: time.Date?? = none,
+}
+
+// Whether the account has the parent and the deal that the row states, and otherwise those that it
+// had before.
+spec fn Row.is_followed(self, was: Account?, now: Account) -> Bool {
+  (if @parent is some(stated) { now.parent == stated } else { now.parent == was?.parent })
+    and if @deal_closes is some(stated) {
+      now.deal_closes == stated
+    } else {
+      now.deal_closes == was?.deal_closes
+    }
 }
 
 // Returns the accounts to save for an upload, whose rows may be in any order.
@@ -192,9 +204,19 @@ pub fn read_upload(take book: Book, rows: [Row]) -> Book {
     }
   }
 
+  // It saves just the accounts that are listed, and changes no parent or deal unless it's stated.
+  claim if succeeds {
+    (every id, _ in result {
+      any row in rows { row.id == id }
+    })
+      and every row in rows {
+        result.get(row.id) is some(account) and row.is_followed((old book).get(row.id), account)
+      }
+  }
+
   var uploaded = Book()
   for row in rows {
-    Row { id, name, region, workload, parent, deal_closes, .. } = row
+    Row { id, name, region, workload, .. } = row
     if uploaded.has(id) { fail Refusal { reason: :listed_twice, account: id } }
     owner = book.get(id)?.owner
       else row.owner
@@ -203,6 +225,8 @@ pub fn read_upload(take book: Book, rows: [Row]) -> Book {
       fail Refusal { reason: :owner_changed, account: id }
     }
 
+    parent = row.parent else none
+    deal_closes = row.deal_closes else none
     uploaded[id] = Account { name, region, workload, owner, parent, deal_closes }
   }
 

@@ -1,5 +1,12 @@
 fn row(id: Id, owner: Id?, parent: Id? = none) -> Row {
-  Row { id, name: "Acme", region: "west", workload: 1, owner, parent }
+  Row {
+    id,
+    name: "Acme",
+    region: "west",
+    workload: 1,
+    owner,
+    parent: parent.map(stated => some(stated)),
+  }
 }
 
 fn acme() -> Book {

@@ -1,5 +1,6 @@
 // These tests run the real server on a simulated network, disk and clock. Each begins on
 // 2027-03-01.
+import format
 import json { Json }
 import tasks
 import time
@@ -7,10 +8,10 @@ import server/access_test { Customer }
 import server/request_search
 import server/scenarios { Reply, TestClient, anonymous, as_user, kill, move_clock, day, start }
 import server/two_worlds
-import ./book { Account, Book, Row }
+import ./book { Account, Book }
 import ./pins { Pin }
 import ./planner { Inputs }
-import ./samples { Drawn, in_days }
+import ./samples { Drawn, in_days, Small }
 
 with scenarios
 
@@ -528,7 +529,7 @@ fn Team.reshuffle_with_cog_at(self, representative: Str) -> Reply {
 // Ann owns Acme (20), its subsidiary Labs (10), and Bolt (30), whose deal closes in 10 days.
 
 // `more` is any other members of the row, such as `"parent":null`.
-fn row(id: Str, workload: Int, more: [Str] = []) -> Text {
+fn row(id: Str, workload: Int, more: [Text] = []) -> Text {
   rest = more.map(member => ",{member}").join("")
   "\{\"id\":\"{id}\",\"name\":\"{id}\",\"region\":\"w\",\"workload\":{workload}{rest}}"
 }
@@ -648,7 +649,8 @@ test "an upload of workloads that races with an acquisition never undoes it" {
 // ---- Generated companies
 // The proofs stop at the routes, so this judges a reshuffle by its replies alone.
 
-data Rows is Json { accounts: List<Row> }
+data ShownRow { id: Text, account: format.Flat<Account> }
+data Rows is Json { accounts: List<ShownRow> }
 data Person { id: Text, name: Text, regions: List<Text>, target: Int }
 data People is Json { representatives: List<Person> }
 data ShownMove { account: Text, from: Text, to: Text }
@@ -666,13 +668,15 @@ data ShownProposal is Json {
   workloads: List<ShownLoad>,
 }
 
-fn rows_of(stored: Book) -> List<Row> {
+fn rows_of(stored: Book) -> List<ShownRow> {
+  stored.map((id, account) => ShownRow { id, account: format.Flat(account) })
+}
+
+fn Team.stored(self) -> Book {
+  rows = json.decode<Rows>(@analyst.get("/accounts").body).accounts
+  stored = Map.of(rows, one => (one.id, one.account.value))
+  expect rows.map(one => one.id) == stored.keys().sorted()
   stored
-    .map((id, account) => {
-      Account { name, region, workload, owner, parent, deal_closes } = account
-      Row { id, name, region, workload, owner, parent, deal_closes }
-    })
-    .sorted_by(row => row.id[..])
 }
 
 // Returns the pins that stand, since a manager has one on an account, and only to someone listed.
@@ -760,13 +764,81 @@ test "any company's reshuffle is accepted, and does what its proposal showed" (
 
     kill()
     start([])
-    expect json.decode<Rows>(team.analyst.get("/accounts").body).accounts == rows_of(after)
+    expect team.stored() == after
     lists = json.decode<ShownHandovers>(team.manager.get("{path}/handovers").body).handovers
     people = Set.of(company.roster.keys() + moves.map(move => move.from))
     expect lists.map(list => list.representative).sorted() == people.keys().sorted()
     for list in lists {
       expect list.hands_over == moves.filter(move => move.from == list.representative)
       expect list.takes_on == moves.filter(move => move.to == list.representative)
+    }
+  })
+}
+
+// Cog isn't stored at first.
+type Listed = acme | labs | bolt | cog
+type Field<T> = left_out | null | value(T)
+data SentRow { account: Listed, workload: Small, parent: Field<Listed>, closes_in: Field<Small> }
+type Uploads = List<(SentRow, SentRow)> where it.size <= 12
+
+// Makes the row's edits in `model`, and returns its JSON.
+fn SentRow.apply_to(self, edit model: Book) -> Text {
+  id = @account.name
+  edit account =
+    model.get_or_insert(id, Account { name: id, region: "w", workload: 0, owner: "ann" })
+  account.workload = @workload
+  var members: List<Text> = [`"owner":"ann"`]
+  match @parent {
+    :left_out => {}
+    :null => {
+      account.parent = none
+      members.push(`"parent":null`)
+    }
+    :value(parent) => {
+      account.parent = parent.name
+      members.push("\"parent\":\"{parent.name}\"")
+    }
+  }
+
+  match @closes_in {
+    :left_out => {}
+    :null => {
+      account.deal_closes = none
+      members.push(`"deal_closes":null`)
+    }
+    :value(days) => {
+      account.deal_closes = in_days(days)
+      members.push("\"deal_closes\":\"{in_days(days)}\"")
+    }
+  }
+
+  row(id, @workload, members)
+}
+
+fn reaches_a_top(stored: Book, id: Str) -> Bool {
+  var at: Text = id
+  for _ in 0..stored.size {
+    account = stored.get(at) else return false
+    at = account.parent else return true
+  }
+
+  false
+}
+
+test "any uploads change just what their rows state, or are refused whole" (uploads: Uploads) {
+  set_time_limit(5m)
+  with_server(() => {
+    team = set_up_anns_accounts()
+    var model = team.stored()
+    for (first, second) in uploads {
+      var edited = copy model
+      var rows: List<Text> = [first.apply_to(edit edited)]
+      if second.account != first.account { rows.push(second.apply_to(edit edited)) }
+
+      is_valid = edited.all((id, _) => reaches_a_top(edited, id))
+      expect team.send_rows(rows).status() == if is_valid { 200 } else { 409 }
+      if is_valid { model = edited }
+      expect team.stored() == model
     }
   })
 }
