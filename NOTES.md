@@ -8,7 +8,6 @@
 - **If the targets can't all be met, should as many as possible be?** Here the miss is shared instead. With 200 targets that were 15% too low, 53 people met theirs beforehand, and nobody did after 294 moves.
 - **Which region counts for a family that spans several?** Here it's the top parent's.
 - **May the director accept a proposal that has conflicting pins or unmet targets?** Here yes, but only by stating how many of each it reports.
-- **Should an upload that leaves out `deal_closes` or `parent` clear it?** Here it does, with no warning. So after an upload that was only meant to update workloads, a proposal can move a deal, or part a subsidiary from its parent. It could instead keep what's left out, and clear only on `null`.
 - **May an analyst alone clear or put off a deal that's near closing?** Here yes, since that's how a deal is recorded as won, lost or delayed, but it also gets around rule 3. It could instead need the director, or be listed in the next proposal.
 
 ## Rules that must always hold
@@ -18,6 +17,7 @@
 4. Conflicting pins and unmet workload targets are always reported before acceptance.
 5. Only the director changes owners, and accepting a proposal makes exactly the moves that it showed, all at once.
 6. Every account that a proposal moves is on the handover lists of both its old and its new representative.
+7. An upload never changes an account's parent or deal date unless that account's row states the field.
 
 ## Other rules
 - A deal near closing outranks a pin, and both outrank the targets. A deal also outranks the regions, but a pin doesn't.
@@ -28,8 +28,8 @@
 - Meeting targets comes before moving few accounts. If they can't all be met, the miss is shared among those who could take the work, in steps of 5% of a target. That can put someone just off their target to relieve someone who is far off theirs.
 - A proposal is stale, and can't be accepted, once any account, the roster or any pin has changed, or a deal that it would move has come near closing.
 - Acceptance clears all pins and keeps the roster. An accepted proposal and its handover lists are kept for good, and show accounts as they were then.
-- An uploaded row replaces the whole account apart from its owner, so leaving out `parent` or `deal_closes` clears it. Accounts that an upload doesn't list are left alone.
-- `deal_closes` is the date of the account's earliest open deal. The analyst clears it once the deal is won or lost.
+- A parent that an upload keeps counts in the checks for loops and divided families, like one that was sent. Accounts that an upload doesn't list are left alone, and an upload that changes nothing leaves proposals open.
+- `deal_closes` is the date of the account's earliest open deal.
 - An account's owner needn't be on the roster when it's uploaded. Ids and regions are compared exactly, including their case.
 - An acquisition takes effect at once. Its reply lists the accounts that were acquired.
 - An account with a deal near closing can't be removed, unless its owner is leaving.

@@ -42,7 +42,7 @@ A *planner* is an analyst, a manager or a director. Errors look like `{"error": 
 | `POST /login` | anyone | Takes `name` and `password`, and returns a bearer `token` |
 | `POST /logout`, `PUT /me/password` | any user | The second takes `old_password` and `new_password` |
 | `POST /users`, `GET /users`, `DELETE /users/:id` | administrator | A `role` is `analyst`, `manager`, `director`, or `representative` with a `roster_id` |
-| `POST /accounts` | analyst | Adds or replaces the listed accounts, all or none. `owner` is only needed for a new one, and can't be changed here |
+| `POST /accounts` | analyst | Adds or updates the listed accounts, all or none. `owner` is only needed for a new one, and can't be changed here |
 | `GET /accounts`, `GET /accounts/:id` | planner | The list takes `owner`, `limit`, and a page's `next` as `from` |
 | `PUT /accounts/:id/parent` | director | Records an acquisition by `parent`, whose owner takes the account and its subsidiaries |
 | `DELETE /accounts/:id` | director | Removes an account that has no subsidiaries, and isn't held by a deal near closing |
@@ -57,6 +57,8 @@ A *planner* is an analyst, a manager or a director. Errors look like `{"error": 
 | `GET /proposals/:id/handovers`, `…/handovers/:representative` | planner | What each person `hands_over` and `takes_on` |
 | `GET /me/handovers` | representative | Their own lists |
 | `GET /healthz` | anyone | |
+
+In an upload, leaving out an account's `parent` or `deal_closes` keeps what's stored, which for a new account is none. `null` clears it, and a value replaces it. So **to record that a deal was won or lost, send `"deal_closes": null`.**
 
 There can be 50,000 accounts, 1,000 representatives, 50,000 pins and 100 unaccepted proposals. A proposal for 5,000 accounts takes under a second, or up to about 15 seconds if the targets can't be met. At those limits it takes up to about 25 seconds, and may use 1 GiB of memory. Saved proposals are kept in memory too, where 100 that each move 50,000 accounts take 2.5 GB or more.
 
@@ -75,6 +77,7 @@ The numbers are those of the rules in NOTES.md.
 
 **Proved of single functions:**
 - The search's answer keeps rules 1 to 3, if the families that it's given are undivided.
+- An upload that's allowed has just the accounts that it lists. Each has the parent and the deal date that its row states, and otherwise those that it had (7).
 - Parents are followed to the right top parent, and that only fails on a loop or a missing parent.
 - An accepted proposal has a handover list for everyone on its roster, and for each move's old and new owner. A list has exactly that person's moves (6).
 - The lists that are built for a representative have only their own moves, from accepted proposals.
@@ -84,7 +87,7 @@ The numbers are those of the rules in NOTES.md.
 - They're about calls that return, and don't show that a request succeeds or that nothing panics.
 - They don't say that owners only change by an acceptance. The director's acquisition changes them too, with no handover list.
 - They end before a reply is written, and don't say that a route saves what was sent to it or passes on the right caller.
-- They take from the code which deals are near closing, and from the stored data each deal's date. An analyst's upload can change or clear that date, as it can an account's parent.
+- They take from the code which deals are near closing, and from the stored data each deal's date. An analyst's upload can change or clear that date by stating it, as it can an account's parent.
 
 **Checked at run time.** No change is saved, by any route, if it:
 - makes a loop of parents (2)
@@ -95,6 +98,7 @@ What's proved of the stored data is checked on each change as well, which covers
 
 **Only tested:**
 - That valid uploads, proposals and acceptances succeed, and that the replies match what's stored. Generated companies are taken through a whole reshuffle, and judged by the replies alone.
+- That the upload's route tells a field that's left out from a `null`, and saves just what its rows state (7). Generated uploads are compared with a model.
 - Which deals count as near closing, and following pins and regions.
 - A conflict's cause, `leaving`, `outside_region`, and each workload's `current`, `target` and `tolerance_percent`.
 - Who may call each route, and that no reply tells a representative about an unaccepted proposal or someone else's moves.

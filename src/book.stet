@@ -225,8 +225,8 @@ pub fn read_upload(take book: Book, rows: [Row]) -> Book {
       fail Refusal { reason: :owner_changed, account: id }
     }
 
-    parent = row.parent else none
-    deal_closes = row.deal_closes else none
+    parent = row.parent else book.get(id)?.parent
+    deal_closes = row.deal_closes else book.get(id)?.deal_closes
     uploaded[id] = Account { name, region, workload, owner, parent, deal_closes }
   }
 
