@@ -525,7 +525,7 @@ fn Team.reshuffle_with_cog_at(self, representative: Str) -> Reply {
   accepted
 }
 
-// ---- Slips in an upload
+// ---- Slips in an upload or a roster
 // Ann owns Acme (20), its subsidiary Labs (10), and Bolt (30), whose deal closes in 10 days.
 
 // `more` is any other members of the row, such as `"parent":null`.
@@ -562,6 +562,10 @@ fn Team.shown(self, id: Str) -> ShownAccount {
 
 fn Team.moves_of(self, path: Str) -> List<ShownMove> {
   json.decode<ShownMoves>(@director.get("{path}/moves").body).moves
+}
+
+fn is_conflict(reply: Reply, code: Str) -> Bool {
+  reply.status() == 409 and reply.text_at("error") == code
 }
 
 const acme_and_labs_to_bo: List<ShownMove> = [
@@ -613,6 +617,7 @@ test "an upload that changes nothing, and leaves out parents and deals, leaves a
     expect team.moves_of(path) == acme_and_labs_to_bo
     expect team.send_rows([row("acme", 20), row("labs", 10), row("bolt", 30)]).status() == 200
     expect team.director.get(path).text_at("status") == "open"
+    expect is_conflict(team.accept(path, `{"leaving":1}`), "not_acknowledged")
     expect team.accept(path, `{}`).status() == 200
   })
 }
@@ -621,8 +626,7 @@ test "a parent that's kept counts toward a loop" {
   with_server(() => {
     team = set_up_anns_accounts()
     (before, acme) = (team.analyst.get("/accounts").body, row("acme", 20, [`"parent":"labs"`]))
-    refused = team.send_rows([acme, row("labs", 10)])
-    expect refused.status() == 409 and refused.text_at("error") == "parent_loop"
+    expect is_conflict(team.send_rows([acme, row("labs", 10)]), "parent_loop")
     expect team.analyst.get("/accounts").body == before
 
     expect team.send_rows([acme, row("labs", 10, [`"parent":null`])]).status() == 200
@@ -643,6 +647,30 @@ test "an upload of workloads that races with an acquisition never undoes it" {
 
     expect statuses == [200, 200] and team.shown("labs").parent == "bolt"
     expect team.analyst.get("/accounts/labs").int_at("workload") == 11
+  })
+}
+
+test "a misspelled roster id gives nothing away until the director states that someone is leaving" {
+  with_server(() => {
+    team = set_up_anns_accounts()
+    team.set_targets([("anne", 30), ("bo", 30)])
+    (path, before) = (team.propose(), team.stored())
+    proposal = team.director.get(path)
+    expect proposal.json_at("leaving") == `["ann"]`
+    expect proposal.int_at("pin_conflicts.size") == 0 and proposal.int_at("unmet_targets.size") == 0
+
+    for stated in [`{}`, `{"leaving":0}`, `{"leaving":2}`, `{"leaving":-1}`] {
+      expect is_conflict(team.accept(path, stated), "not_acknowledged")
+      expect team.stored() == before and team.director.get(path).body == proposal.body
+    }
+
+    acknowledged = `{"pin_conflicts":0,"unmet_targets":0,"leaving":1}`
+    accepted = team.accept(path, `{"leaving":1}`)
+    expect accepted.status() == 200 and accepted.json_at("accepted.acknowledged") == acknowledged
+
+    kill()
+    start([])
+    expect team.director.get(path).json_at("accepted.acknowledged") == acknowledged
   })
 }
 
