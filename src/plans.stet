@@ -2,7 +2,7 @@
 // moves that it doesn't describe.
 import ./moves { Move, moves_to }
 import ./planner { Inputs, Owners }
-import ./report { Report, report_on }
+import ./report { are_leavers, Report, report_on }
 
 pub type Plan {
   pub readonly inputs: Inputs,
@@ -31,6 +31,7 @@ pub type Plan {
   // The report is about those same owners.
   claim @report.describes_pins(@inputs, @owners)
   claim @report.describes_workloads(@inputs, @owners)
+  claim are_leavers(@report.leaving, @inputs.book, @inputs.roster)
 
 // The roster can't be empty.
 pub fn Plan.new(take inputs: Inputs) -> Plan {

@@ -10,7 +10,9 @@ import ./book { Account }
 import ./moves { Move }
 import ./plans { Plan }
 import ./report { Report, Warnings }
-import ./state { Acceptance, database, Proposal, State, Status }
+import ./state {
+  a_current_proposal_names_the_leavers, Acceptance, database, Proposal, State, Status,
+}
 
 pub fn add_routes(edit router: http.Router<Text>) {
   router.write("DELETE /proposals/:id", discard)
@@ -159,6 +161,7 @@ fn accept(director: Director, request: Request, id: Str, acknowledged: Warnings)
       )
     }
 
+    proof a_current_proposal_names_the_leavers(state, id)
     state.make_moves(id)
 
     // The pins were for this reshuffle, and would otherwise bind next year's.

@@ -15,7 +15,7 @@ pub data Report {
 }
 
 // How many of each kind of warning a report has. The director states these to accept it.
-pub data Warnings { pin_conflicts: Int = 0, unmet_targets: Int = 0 }
+pub data Warnings { pin_conflicts: Int = 0, unmet_targets: Int = 0, leaving: Int = 0 }
 pub Warnings is Json
 
 pub fn Report.warnings(self) -> Warnings {
@@ -25,16 +25,34 @@ pub fn Report.warnings(self) -> Warnings {
 pub fn report_on(inputs: Inputs, owners: Owners) -> Report {
   claim result.describes_pins(inputs, owners)
   claim result.describes_workloads(inputs, owners)
+  claim are_leavers(result.leaving, inputs.book, inputs.roster)
 
   workloads = loads(inputs.book, inputs.roster, owners)
-  current_owners = Set.of(inputs.book.map((_, account) => account.owner))
   Report {
     pin_conflicts: pin_conflicts(inputs, owners),
     unmet_targets: workloads.filter(load => not load.is_met),
     outside_region: outside_region(inputs, owners),
-    leaving: current_owners.keys().filter(id => not inputs.roster.has(id)).sorted(),
+    leaving: leavers(inputs.book, inputs.roster),
     workloads,
   }
+}
+
+// ---- Leavers
+
+// These are the owners who are missing from the roster, once each, and nobody else.
+pub spec fn are_leavers(people: [Text], book: Book, roster: Roster) -> Bool {
+  people.all_distinct(person => person)
+    and (every _, account in book { roster.has(account.owner) or people.has(account.owner) })
+    and every person in people {
+      not roster.has(person) and any _, account in book { account.owner == person }
+    }
+}
+
+fn leavers(book: Book, roster: Roster) -> List<Text> {
+  claim are_leavers(result, book, roster)
+
+  owners = Set.of(book.map((_, account) => account.owner))
+  owners.keys().filter(id => not roster.has(id)).sorted()
 }
 
 // ---- Workloads

@@ -94,16 +94,39 @@ spec fn State.has_carried_out(self, plan: Plan) -> Bool {
   }
 }
 
-// The proposal was up to date, and its warnings were acknowledged. It has made just its moves, and
-// left every account with someone on the roster.
+// The proposal was up to date, named just the leavers, and had its warnings acknowledged. It has
+// made just its moves, and left every account with someone on the roster.
 spec fn State.has_accepted(self, before: State, id: Text) -> Bool {
   before.proposals.row(id) is some(shown)
     and shown.revision == before.revision
     and @proposals.row(id)?.accepted is some(acceptance)
     and acceptance.acknowledged.pin_conflicts == shown.report.pin_conflicts.size
     and acceptance.acknowledged.unmet_targets == shown.report.unmet_targets.size
+    and acceptance.acknowledged.leaving == shown.report.leaving.size
+    and before.are_leavers(shown.report.leaving)
     and @has_only_moved(before, id)
     and @are_owners_on_roster()
+}
+
+// These are the owners who are missing from the roster, once each.
+spec fn State.are_leavers(self, people: [Text]) -> Bool {
+  people.all_distinct(person => person)
+    and (every id: Text {
+      if @accounts.row(id) is some(account) and @representatives.row(account.owner) is none {
+        people.has(account.owner)
+      }
+    })
+    and every person in people {
+      @representatives.row(person) is none and any id: Text { @accounts.row(id)?.owner == person }
+    }
+}
+
+pub proof fn a_current_proposal_names_the_leavers(state: State, id: Text) {
+  claim if state.is_valid()
+      and state.proposals.row(id) is some(proposal)
+      and proposal.revision == state.revision {
+    state.are_leavers(proposal.report.leaving)
+  }
 }
 
 spec fn State.are_owners_on_roster(self) -> Bool {
