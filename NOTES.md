@@ -2,7 +2,6 @@
 
 ## Open questions for the owner
 - **How near is "near closing"?** SPEC.md doesn't say. Here it's a deal that's expected within 30 days of today in UTC, or that's overdue and still open.
-- **Who is leaving?** Here it's anyone who owns an account and isn't on the new roster. So a misspelled id makes a leaver, whose deals can move. Every proposal lists the leavers, but the director needn't acknowledge them.
 - **What if the uploaded accounts already divide a family?** Here the upload is refused, so that no family is ever stored divided. The director records an acquisition across owners, and that has to wait while the acquired accounts have a deal near closing.
 - **Should an acquisition work like a reshuffle?** Here it makes no handover list, so neither representative is told. It also waits for a deal whose owner is leaving, which rule 3 would let move.
 - **If the targets can't all be met, should as many as possible be?** Here the miss is shared instead. With 200 targets that were 15% too low, 53 people met theirs beforehand, and nobody did after 294 moves.
@@ -18,8 +17,10 @@
 5. Only the director changes owners, and accepting a proposal makes exactly the moves that it showed, all at once.
 6. Every account that a proposal moves is on the handover lists of both its old and its new representative.
 7. An upload never changes an account's parent or deal date unless that account's row states the field.
+8. No proposal is accepted unless the director states how many people it treats as leaving, and its `leaving` list is exactly the owners who are missing from the roster.
 
 ## Other rules
+- A leaver is any owner who isn't on the roster, so a misspelled id makes one. Nobody is leaving until there's a roster.
 - A deal near closing outranks a pin, and both outrank the targets. A deal also outranks the regions, but a pin doesn't.
 - A pin or a deal on any account of a family applies to the whole family.
 - If pins on one family disagree, all of them are reported, and the family goes to whichever eligible pinned person suits the targets best.
@@ -28,6 +29,7 @@
 - Meeting targets comes before moving few accounts. If they can't all be met, the miss is shared among those who could take the work, in steps of 5% of a target. That can put someone just off their target to relieve someone who is far off theirs.
 - A proposal is stale, and can't be accepted, once any account, the roster or any pin has changed, or a deal that it would move has come near closing.
 - Acceptance clears all pins and keeps the roster. An accepted proposal and its handover lists are kept for good, and show accounts as they were then.
+- A proposal that was accepted before leavers had to be acknowledged shows 0 for them under `acknowledged`. One that's still open from then needs the count.
 - A parent that an upload keeps counts in the checks for loops and divided families, like one that was sent. Accounts that an upload doesn't list are left alone, and an upload that changes nothing leaves proposals open.
 - `deal_closes` is the date of the account's earliest open deal.
 - An account's owner needn't be on the roster when it's uploaded. Ids and regions are compared exactly, including their case.

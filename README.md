@@ -30,7 +30,7 @@ as analyst PUT /roster --json '{"representatives": [
 as manager PUT /accounts/bolt/pin --json '{"representative": "bo"}'  # This conflicts with Bolt's deal.
 id=$(as manager POST /proposals | field id)
 as director GET /proposals/$id
-as director POST /proposals/$id/accept --json '{"pin_conflicts": 1, "unmet_targets": 0}'
+as director POST /proposals/$id/accept --json '{"pin_conflicts": 1, "unmet_targets": 0, "leaving": 1}'
 as director GET /proposals/$id/handovers/bo
 ```
 
@@ -53,7 +53,7 @@ A *planner* is an analyst, a manager or a director. Errors look like `{"error": 
 | `POST /proposals`, `GET /proposals/:id` | planner | A proposal's `status`, `moved_accounts`, `pin_conflicts`, `unmet_targets`, `outside_region`, `leaving` and `workloads` |
 | `GET /proposals`, `GET /proposals/:id/moves` | planner | All proposals, newest first, and one's changes of owner |
 | `DELETE /proposals/:id` | analyst | Discards one that wasn't accepted |
-| `POST /proposals/:id/accept` | director | Takes the number of `pin_conflicts` and `unmet_targets` that it reports |
+| `POST /proposals/:id/accept` | director | Takes the number of `pin_conflicts`, `unmet_targets` and people `leaving` that it reports, each 0 if left out. Any other number gets 409 `not_acknowledged`. The proposal then shows them in `accepted.acknowledged` |
 | `GET /proposals/:id/handovers`, `…/handovers/:representative` | planner | What each person `hands_over` and `takes_on` |
 | `GET /me/handovers` | representative | Their own lists |
 | `GET /healthz` | anyone | |
@@ -70,7 +70,8 @@ The numbers are those of the rules in NOTES.md.
 - Each account's parent exists and has the same owner, so no family is divided (2).
 - An account with a deal near closing isn't removed and doesn't change owner, unless the owner is missing from the roster (3).
 - A proposal's report describes its own moves. It has just the pins that they don't follow or that disagree with another on the family, the workload that they leave each person on the roster with, and just the targets that those miss (4).
-- A proposal is only accepted while the accounts, roster and pins are those that it was made from, and only with the right count of each kind of warning (4).
+- A proposal is only accepted while the accounts, roster and pins are those that it was made from, and only with the right counts of pin conflicts, unmet targets and leavers (4, 8).
+- An accepted proposal's `leaving` has each owner who was missing from the roster, once, and nobody else (8).
 - An acceptance makes all of the proposal's moves, and changes nothing else about any account (5).
 - A proposal and its moves never change, except that it's accepted. After that it's kept as it is (4, 5, 6).
 - A pin is removed with its account.
@@ -100,7 +101,7 @@ What's proved of the stored data is checked on each change as well, which covers
 - That valid uploads, proposals and acceptances succeed, and that the replies match what's stored. Generated companies are taken through a whole reshuffle, and judged by the replies alone.
 - That the upload's route tells a field that's left out from a `null`, and saves just what its rows state (7). Generated uploads are compared with a model.
 - Which deals count as near closing, and following pins and regions.
-- A conflict's cause, `leaving`, `outside_region`, and each workload's `current`, `target` and `tolerance_percent`.
+- A conflict's cause, `outside_region`, and each workload's `current`, `target` and `tolerance_percent`.
 - Who may call each route, and that no reply tells a representative about an unaccepted proposal or someone else's moves.
 - Crashes, races, and a reshuffle at the limits on accounts, representatives and pins.
 

@@ -156,7 +156,7 @@ fn accept(director: Director, request: Request, id: Str, acknowledged: Warnings)
 
     if acknowledged != proposal.report.warnings() {
       fail error.conflict(
-        "read the proposal, and state how many pin_conflicts and unmet_targets it has",
+        "read the proposal, and state how many pin_conflicts, unmet_targets and leaving it has",
         code: "not_acknowledged",
       )
     }

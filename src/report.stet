@@ -19,7 +19,11 @@ pub data Warnings { pin_conflicts: Int = 0, unmet_targets: Int = 0, leaving: Int
 pub Warnings is Json
 
 pub fn Report.warnings(self) -> Warnings {
-  Warnings { pin_conflicts: @pin_conflicts.size, unmet_targets: @unmet_targets.size }
+  Warnings {
+    pin_conflicts: @pin_conflicts.size,
+    unmet_targets: @unmet_targets.size,
+    leaving: @leaving.size,
+  }
 }
 
 pub fn report_on(inputs: Inputs, owners: Owners) -> Report {

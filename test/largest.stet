@@ -116,7 +116,8 @@ fn main() {
   if too_large.status() != 413 { panic("the limit on an upload wasn't kept") }
 
   proposal = analyst.post_json<Proposal>("/proposals", "\{}")
-  _ = director.post("/proposals/{proposal.id}/accept", :json("\{}"))
+  warnings = json.object().put("leaving", leavers).finish()
+  _ = director.post("/proposals/{proposal.id}/accept", :json(warnings))
   _ = exec.stop(server, :kill, 0s)
   server = start()
 

@@ -77,7 +77,8 @@ fn main() {
   path: Url = "/proposals/{proposal.id}"
   for page in ["accounts", "roster", "pins", "proposals"] { _ = call(director, "GET", "/{page}") }
   _ = call(director, "GET", "{path}/moves")
-  _ = call(director, "POST", "{path}/accept", "\{\"pin_conflicts\":{account_count}}")
+  warnings = json.object().put("pin_conflicts", account_count).put("leaving", account_count)
+  _ = call(director, "POST", "{path}/accept", warnings.finish())
 
   _ = exec.stop(server, :kill, 0s)
   server = start()
