@@ -95,7 +95,7 @@ The numbers are those of the rules in NOTES.md.
 - changes an owner or accepts a proposal without the director (5), or changes users, the roster or pins without the right role
 - leaves a removed manager's pins behind, or goes over a limit.
 
-What's proved of the stored data is checked on each change as well, which covers older data as it's changed. A report is the exception: it's checked at acceptance, and only for its workloads, its unmet targets and the pins that weren't followed. Each answer of the search is also checked against rules 1 to 3.
+What's proved of the stored data is checked on each change as well, which covers older data as it's changed. A report is the exception: it's checked at acceptance, and only for its workloads, its unmet targets, its leavers and the pins that weren't followed. Each answer of the search is also checked against rules 1 to 3.
 
 **Only tested:**
 - That valid uploads, proposals and acceptances succeed, and that the replies match what's stored. Generated companies are taken through a whole reshuffle, and judged by the replies alone.

@@ -289,6 +289,12 @@ fn State.has_reported_pins(self, before: State, report: Report) -> Bool {
   })
 }
 
+// Whether the report's leavers are the owners who are missing from the roster, once each.
+fn State.has_just_leavers(self, report: Report) -> Bool {
+  missing = @workloads().keys().filter(owner => not @representatives.has(owner))
+  report.leaving.sorted() == missing.sorted()
+}
+
 fn State.has_changed_inputs(self, before: State) -> Bool {
   claim if @accounts.has_same_origin(before.accounts)
       and @representatives.has_same_origin(before.representatives)
@@ -411,7 +417,7 @@ pub State is saved_state.Stored {
       accepted_fairly,
     )
 
-    // These two look at every account, but only when a proposal is accepted.
+    // These look at every account, but only when a proposal is accepted.
     _ = proposals.all_changes(before.proposals, (_, _, now) => {
       if now is some(proposal) and proposal.accepted is not none {
         workloads = after.workloads()
@@ -424,6 +430,11 @@ pub State is saved_state.Stored {
           "an accepted proposal reported each missed target and each pin that it overrode",
           after.has_reported_targets(proposal.report, workloads)
             and after.has_reported_pins(before, proposal.report),
+        )
+
+        tx.guard_rule(
+          "an accepted proposal listed just the owners who were leaving",
+          before.has_just_leavers(proposal.report),
         )
       }
 

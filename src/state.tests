@@ -203,7 +203,7 @@ fn add_proposal(edit state: State, id: Str) {
     pin_conflicts: [],
     unmet_targets: [],
     outside_region: [],
-    leaving: [],
+    leaving: ["ann"],
     workloads: [load_of_bo()],
   }
 
@@ -298,14 +298,16 @@ test "at most 100 proposals are unaccepted" {
   ) != ""
 }
 
-fn mark_accepted(edit state: State, acknowledged: Warnings = Warnings {}) {
+const one_leaver = Warnings { leaving: 1 }
+
+fn mark_accepted(edit state: State, acknowledged: Warnings = one_leaver) {
   _ = state.proposals.update("p", proposal => {
     proposal.accepted = Acceptance { by: "director", at: Moment.epoch(), acknowledged }
   })
 }
 
 // Accepts the proposal "p", which gives Ann's family to Bo.
-fn accept_p(edit state: State, acknowledged: Warnings = Warnings {}) {
+fn accept_p(edit state: State, acknowledged: Warnings = one_leaver) {
   give(edit state, ["top", "sub"], "bo")
   mark_accepted(edit state, acknowledged)
 }
@@ -325,8 +327,15 @@ test "the director accepts a whole, open proposal, knowing its warnings" {
   var before = company_with_proposal()
   expect broken_by("director", before, state => accept_p(edit state)) == ""
   expect broken_by("director", before, state => mark_accepted(edit state)) == fair_acceptance
-  expect broken_by("director", before, state => accept_p(edit state, Warnings { unmet_targets: 1 }))
-    == fair_acceptance
+  expect broken_by("director", before, state => accept_p(edit state, Warnings {
+    ..one_leaver,
+    unmet_targets: 1,
+  })) == fair_acceptance
+
+  for leaving in [0, 2] {
+    expect broken_by("director", before, state => accept_p(edit state, Warnings { leaving }))
+      == fair_acceptance
+  }
 
   before.revision += 1
   expect broken_by("director", before, state => accept_p(edit state)) == fair_acceptance
@@ -336,8 +345,10 @@ test "only the director accepts a proposal, even one that moves nothing" {
   var before = company_with_proposal()
   give(edit before, ["top", "sub"], "bo")
   before.moves.put("p", [])
-  expect broken_by("director", before, state => mark_accepted(edit state)) == ""
-  expect broken_by("analyst", before, state => mark_accepted(edit state)) == fair_acceptance
+  edit_report(edit before, shown => shown.leaving.clear())
+  expect broken_by("director", before, state => mark_accepted(edit state, Warnings {})) == ""
+  expect broken_by("analyst", before, state => mark_accepted(edit state, Warnings {}))
+    == fair_acceptance
 }
 
 type Extra = other_owner | other_field | moved_field | new_account | removed_account
@@ -387,8 +398,10 @@ test "an accepted proposal warned of a target just if it's missed" {
     == if is_missed { true_report } else { "" }
 
   edit_report(edit before, shown => shown.unmet_targets.push(load_of_bo()))
-  expect broken_by("director", before, state => accept_p(edit state, Warnings { unmet_targets: 1 }))
-    == if is_missed { "" } else { true_report }
+  expect broken_by("director", before, state => accept_p(edit state, Warnings {
+    ..one_leaver,
+    unmet_targets: 1,
+  })) == if is_missed { "" } else { true_report }
 }
 
 test "an accepted proposal gave everyone's real workload" {
@@ -416,8 +429,19 @@ test "an accepted proposal warned of each pin that it overrode" {
   pin = Pin { account: "sub", representative: "ann", manager: "manager" }
   conflict = PinConflict { pin, cause: :not_on_roster, family: "top", owner: "bo" }
   edit_report(edit before, shown => shown.pin_conflicts.push(conflict))
-  expect broken_by("director", before, state => accept_p(edit state, Warnings { pin_conflicts: 1 }))
-    == ""
+  expect broken_by("director", before, state => accept_p(edit state, Warnings {
+    ..one_leaver,
+    pin_conflicts: 1,
+  })) == ""
+}
+
+test "an accepted proposal listed just the owners who were leaving" {
+  listed = each<List<Text>>([], ["cy"], ["ann", "ann"], ["ann", "bo"], ["ann", "cy"])
+  var before = company_with_proposal()
+  edit_report(edit before, shown => shown.leaving = listed)
+  stated = Warnings { leaving: listed.size }
+  expect broken_by("director", before, state => accept_p(edit state, stated))
+    == "an accepted proposal listed just the owners who were leaving"
 }
 
 test "an accepted proposal is kept as it is" {
