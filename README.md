@@ -103,6 +103,7 @@ What's proved of the stored data is checked on each change as well, which covers
 - Which deals count as near closing, and following pins and regions.
 - A conflict's cause, `outside_region`, and each workload's `current`, `target` and `tolerance_percent`.
 - Who may call each route, and that no reply tells a representative about an unaccepted proposal or someone else's moves.
+- That data from before leavers were acknowledged still opens, with its proposals, moves and handover lists.
 - Crashes, races, and a reshuffle at the limits on accounts, representatives and pins.
 
 The balancing is a heuristic, and is only tested too. It can make more moves than the fewest possible, or miss a target that could have been met, which it then reports. On small, hard problems that can be solved, a test requires it to meet every target in 95% of them, with at most 15% more moves in all than an exhaustive search.

@@ -1,0 +1,91 @@
+// Starts the built server on data that was saved before leavers had to be acknowledged. Each file
+// in older/ is that version's data/state.1, without its padding. Ann owned Acme, Labs and Bolt, the
+// roster had "anne" and "bo", and a proposal was made. In one of them it was accepted with {}.
+import exec
+import io
+import json { Json }
+import web
+import ./harness { log_in, start }
+
+const with_open_proposal: [u8] = embed "older/open.journal"
+const with_accepted_proposal: [u8] = embed "older/accepted.journal"
+
+data Warnings { pin_conflicts: Int, unmet_targets: Int, leaving: Int }
+data Acceptance { acknowledged: Warnings }
+data Proposal is Json { id: Text, status: Text, accepted: Acceptance? = none }
+data Proposals is Json { proposals: List<Proposal> }
+
+// These moves and lists are as that version showed them.
+const acme = `{"account":"acme","name":"acme","workload":20,"from":"ann","to":"anne"}`
+const labs = `{"account":"labs","name":"labs","workload":10,"from":"ann","to":"anne"}`
+
+const bolt =
+  `{"account":"bolt","name":"bolt","workload":30,"deal_closes":"2027-01-17","from":"ann","to":"bo"}`
+
+fn handovers(id: Str) -> Text {
+  lists = [("anne", "", "{acme},{labs}"), ("bo", "", "{bolt}"), ("ann", "{acme},{bolt},{labs}", "")]
+  shown = lists.map(((who, gives, takes)) => {
+    "\{\"proposal\":\"{id}\",\"representative\":\"{who}\",\"hands_over\":[{gives}],\"takes_on\":[{takes}]}"
+  })
+
+  "\{\"handovers\":[{shown.join(",")}]}"
+}
+
+fn start_on(journal: [u8]) -> exec.Child {
+  io.make_folders("data")
+  for name in io.list_names("data") { io.remove("data/{name}") }
+  io.save("data/state.1", journal)
+  start()
+}
+
+fn stop(server: exec.Child) {
+  if exec.stop(server, :term, 10s) is not :exited(0) { panic("the server didn't stop cleanly") }
+}
+
+fn only_proposal(director: web.Client) -> Proposal {
+  [proposal] =
+    director.get_json<Proposals>("/proposals").proposals else panic("there isn't just one proposal")
+  proposal
+}
+
+fn check_accepted(director: web.Client, leaving: Int) {
+  Proposal { id, accepted, .. } = only_proposal(director)
+  if accepted?.acknowledged != Warnings { pin_conflicts: 0, unmet_targets: 0, leaving } {
+    panic("the proposal doesn't show what was acknowledged")
+  }
+
+  if director.get("/proposals/{id}/moves").body != "\{\"moves\":[{acme},{bolt},{labs}]}".bytes {
+    panic("the moves have changed")
+  }
+
+  if director.get("/proposals/{id}/handovers").body != handovers(id).bytes {
+    panic("the handover lists have changed")
+  }
+}
+
+fn an_open_proposal_needs_the_count() {
+  server = start_on(with_open_proposal)
+  director = log_in("director")
+  path: Url = "/proposals/{only_proposal(director).id}/accept"
+  :response(refused) = director.send(path, web.Request { method: "POST", body: :json(`{}`) })
+    else panic("there was no reply")
+  if refused.status != 409 or not refused.body.contains("not_acknowledged") {
+    panic("it didn't need the count")
+  }
+
+  if only_proposal(director).status != "open" { panic("it isn't open") }
+  _ = director.post(path, :json(`{"leaving":1}`))
+  check_accepted(director, leaving: 1)
+  stop(server)
+}
+
+fn an_accepted_proposal_shows_no_count() {
+  server = start_on(with_accepted_proposal)
+  check_accepted(log_in("director"), leaving: 0)
+  stop(server)
+}
+
+fn main() {
+  an_open_proposal_needs_the_count()
+  an_accepted_proposal_shows_no_count()
+}
