@@ -550,6 +550,10 @@ fn Team.set_targets(self, targets: [(Str, Int)]) {
   expect @analyst.put("/roster", json.encode(People { representatives })).status() == 204
 }
 
+fn Team.acquire(self, id: Str, parent: Str) -> Reply {
+  @director.put("/accounts/{id}/parent", json.object().put("parent", parent).finish())
+}
+
 fn set_up_anns_accounts() -> Team {
   team = hire_team()
   expect team.send_rows([
@@ -648,7 +652,7 @@ test "an upload of workloads that races with an acquisition never undoes it" {
       if i == 0 {
         team.send_rows([row("labs", 11)]).status()
       } else {
-        team.director.put("/accounts/labs/parent", `{"parent":"bolt"}`).status()
+        team.acquire("labs", parent: "bolt").status()
       }
     }))
 
@@ -678,6 +682,22 @@ test "a misspelled roster id gives nothing away until the director states that s
     kill()
     start([])
     expect team.director.get(path).json_at("accepted.acknowledged") == acknowledged
+  })
+}
+
+test "an acquisition waits for a deal near closing, unless its owner is leaving" {
+  with_server(() => {
+    team = set_up_anns_accounts()
+    expect team.send_rows([row("cog", 30, [`"owner":"bo"`])]).status() == 200
+    expect is_conflict(team.acquire("bolt", parent: "cog"), "deal_closing")
+    team.set_targets([("ann", 30), ("bo", 30)])
+    expect is_conflict(team.acquire("bolt", parent: "cog"), "deal_closing")
+
+    team.set_targets([("bo", 30), ("cy", 30)])
+    expect team.acquire("bolt", parent: "cog").status() == 200
+    expect team.shown("bolt")
+      == ShownAccount { owner: "bo", parent: "cog", deal_closes: in_days(10) }
+    expect team.owner_of("acme") == "ann" and team.owner_of("labs") == "ann"
   })
 }
 
