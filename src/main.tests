@@ -735,10 +735,14 @@ fn Team.stored(self) -> Book {
   stored
 }
 
+fn Team.upload_accounts(self, uploaded: Book) {
+  expect @analyst.post("/accounts", json.encode(Rows { accounts: rows_of(uploaded) })).status()
+    == 200
+}
+
 // Returns the pins that stand, since a manager has one on an account, and only to someone listed.
 fn Team.upload(self, company: Inputs) -> List<Pin> {
-  expect @analyst.post("/accounts", json.encode(Rows { accounts: rows_of(company.book) })).status()
-    == 200
+  @upload_accounts(company.book)
   representatives = company.roster.map((id, one) => {
     Person {
       id,
@@ -831,6 +835,48 @@ test "any company's reshuffle is accepted, and does what its proposal showed" (
     for list in lists {
       expect list.hands_over == moves.filter(move => move.from == list.representative)
       expect list.takes_on == moves.filter(move => move.to == list.representative)
+    }
+  })
+}
+
+fn is_at_or_under(stored: Book, id: Str, top: Str) -> Bool {
+  id == top or (stored[id].parent is some(parent) and is_at_or_under(stored, parent, top))
+}
+
+data Purchase { bought: Small, buyer: Small }
+type Purchases = List<Purchase> where it.size <= 8
+
+test "any acquisition moves just what's bought, and waits just for the deals of those who stay" (
+  drawn: SmallCompany,
+  has_roster: Bool,
+  purchases: Purchases,
+) {
+  set_time_limit(5m)
+  company = drawn.inputs()
+  if company.book.is_empty() { return }
+  with_server(() => {
+    (team, ids) = (hire_team(), company.book.keys())
+    if has_roster { _ = team.upload(company) } else { team.upload_accounts(company.book) }
+
+    var model = copy company.book
+    for purchase in purchases {
+      (id, parent) = (ids[purchase.bought % ids.size], ids[purchase.buyer % ids.size])
+      (bought, owner) = (ids.filter(one => is_at_or_under(model, one, id)), model[parent].owner)
+      has_deal = bought.any(one => model[one].deal_closes is some(date) and date <= in_days(30))
+      is_leaving = has_roster and not company.roster.has(model[id].owner)
+
+      reply = team.acquire(id, parent)
+      if bought.has(parent) {
+        expect is_conflict(reply, "parent_loop")
+      } else if has_deal and model[id].owner != owner and not is_leaving {
+        expect is_conflict(reply, "deal_closing")
+      } else {
+        expect reply.status() == 200
+        model[id].parent = parent
+        for one in bought { model[one].owner = owner }
+      }
+
+      expect team.stored() == model
     }
   })
 }
