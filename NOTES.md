@@ -3,7 +3,6 @@
 ## Open questions for the owner
 - **How near is "near closing"?** SPEC.md doesn't say. Here it's a deal that's expected within 30 days of today in UTC, or that's overdue and still open.
 - **What if the uploaded accounts already divide a family?** Here the upload is refused, so that no family is ever stored divided. The director records an acquisition across owners, and that has to wait while the acquired accounts have a deal near closing.
-- **Should an acquisition work like a reshuffle?** Here it makes no handover list, so neither representative is told. It also waits for a deal whose owner is leaving, which rule 3 would let move.
 - **If the targets can't all be met, should as many as possible be?** Here the miss is shared instead. With 200 targets that were 15% too low, 53 people met theirs beforehand, and nobody did after 294 moves.
 - **Which region counts for a family that spans several?** Here it's the top parent's.
 - **May the director accept a proposal that has conflicting pins or unmet targets?** Here yes, but only by stating how many of each it reports.
@@ -33,7 +32,8 @@
 - A parent that an upload keeps counts in the checks for loops and divided families, like one that was sent. Accounts that an upload doesn't list are left alone, and an upload that changes nothing leaves proposals open.
 - `deal_closes` is the date of the account's earliest open deal.
 - An account's owner needn't be on the roster when it's uploaded. Ids and regions are compared exactly, including their case.
-- An acquisition takes effect at once. Its reply lists the accounts that were acquired.
+- An acquisition takes effect at once, and makes no handover list. Its reply lists the accounts that were acquired.
+- A deal near closing only blocks an acquisition that would take it from someone who isn't leaving.
 - An account with a deal near closing can't be removed, unless its owner is leaving.
 - Removing an account or a manager removes their pins.
 - The administrator takes no part in a reshuffle, but chooses each user's role and first password, and so has to be trusted with all of it. A role can't be changed: remove the user and add them again.

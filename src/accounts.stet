@@ -85,7 +85,13 @@ data Acquired is Json { accounts: List<AccountView> }
 fn acquire(director: Director, request: Request, id: Id, sent: Acquisition) -> Response {
   database.write(request, director.by, (state, tx) => {
     if not state.accounts.has(id) { fail error.not_found() }
-    acquired = book.acquire(state.book(), id, sent.parent, time.date(tx.now)) catch e {
+    today = time.date(tx.now)
+    acquired = book.acquire(
+      state.book(),
+      id,
+      sent.parent,
+      one => state.must_stay(one, today),
+    ) catch e {
       return refuse(e)
     }
 

@@ -237,8 +237,8 @@ pub fn read_upload(take book: Book, rows: [Row]) -> Book {
 }
 
 // Returns the accounts to save when `parent` acquires the account `id`, which goes to its new
-// parent's owner along with its own subsidiaries.
-pub fn acquire(take book: Book, id: Id, parent: Id, today: time.Date) -> Book {
+// parent's owner along with its own subsidiaries. `must_stay` says if a deal holds an account.
+pub fn acquire(take book: Book, id: Id, parent: Id, must_stay: fn(Account) -> Bool) -> Book {
   require book.has(id)
   claim if succeeds { result.get(id)?.parent == parent }
   claim if succeeds {
@@ -248,8 +248,7 @@ pub fn acquire(take book: Book, id: Id, parent: Id, today: time.Date) -> Book {
   claim if succeeds and is_undivided(old book) { leaves_undivided(old book, result) }
   claim if succeeds {
     every member, account in result {
-      (old book).get(member) is some(was)
-        and (account.owner == was.owner or not was.is_closing(today))
+      (old book).get(member) is some(was) and (account.owner == was.owner or not must_stay(was))
     }
   }
 
@@ -261,7 +260,7 @@ pub fn acquire(take book: Book, id: Id, parent: Id, today: time.Date) -> Book {
   var acquired = Book()
   for member, account in book {
     if tops[member] != id { continue }
-    if account.owner != owner and account.is_closing(today) {
+    if account.owner != owner and must_stay(account) {
       fail Refusal { reason: :deal_closing, account: member }
     }
 

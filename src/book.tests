@@ -67,21 +67,22 @@ test "a deal is near closing from 30 days before its date, and while it's overdu
   expect not is_closing(none)
 }
 
+fn has_deal(account: Account) -> Bool { account.deal_closes is not none }
+
 test "an acquired account takes its subsidiaries to its new parent's owner" {
   var book = acme()
   book["buyer"] = Account { ..book["top"], owner: "bo" }
-  today = date("2027-03-01")
-  acquired = acquire(book, "mid", "buyer", today)
+  acquired = acquire(book, "mid", "buyer", has_deal)
   expect Set.of(acquired.keys()) == Set.of(["mid", "leaf"])
   expect acquired.all((_, account) => account.owner == "bo") and acquired["mid"].parent == "buyer"
-  expect acquire(book, "mid", "leaf", today) fails Refusal { reason: :parent_loop, .. }
-  expect acquire(book, "mid", "nobody", today) fails Refusal { reason: :unknown_parent, .. }
+  expect acquire(book, "mid", "leaf", has_deal) fails Refusal { reason: :parent_loop, .. }
+  expect acquire(book, "mid", "nobody", has_deal) fails Refusal { reason: :unknown_parent, .. }
 
-  book["leaf"].deal_closes = today
-  expect acquire(book, "mid", "buyer", today) fails Refusal {
+  book["leaf"].deal_closes = date("2027-03-01")
+  expect acquire(book, "mid", "buyer", has_deal) fails Refusal {
     reason: :deal_closing,
     account: "leaf",
   }
 
-  expect acquire(book, "leaf", "top", today).size == 1  // It keeps its owner.
+  expect acquire(book, "leaf", "top", has_deal).size == 1  // It keeps its owner.
 }
