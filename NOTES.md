@@ -13,7 +13,7 @@
 2. A corporate family is never divided, and no account is its own subsidiary.
 3. An account with a deal near closing stays with its representative, unless that person is leaving.
 4. Conflicting pins and unmet workload targets are always reported before acceptance.
-5. Only the director changes owners, and accepting a proposal makes exactly the moves that it showed, all at once.
+5. A stored account's owner changes only when the director accepts a proposal that moves it, or records the acquisition of it or of a company above it. Accepting a proposal makes exactly the moves that it showed, all at once.
 6. Every account that a proposal moves is on the handover lists of both its old and its new representative.
 7. An upload never changes an account's parent or deal date unless that account's row states the field.
 8. No proposal is accepted unless the director states how many people it treats as leaving, and its `leaving` list is exactly the owners who are missing from the roster.

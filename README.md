@@ -73,6 +73,7 @@ The numbers are those of the rules in NOTES.md.
 - A proposal is only accepted while the accounts, roster and pins are those that it was made from, and only with the right counts of pin conflicts, unmet targets and leavers (4, 8).
 - An accepted proposal's `leaving` has each owner who was missing from the roster, once, and nobody else (8).
 - An acceptance makes all of the proposal's moves, and changes nothing else about any account (5).
+- Otherwise an account only changes owner as in an acquisition: it gets a new parent, whose owner takes it, or it keeps its parent and goes along with it (5).
 - A proposal and its moves never change, except that it's accepted. After that it's kept as it is (4, 5, 6).
 - A pin is removed with its account.
 
@@ -86,7 +87,6 @@ The numbers are those of the rules in NOTES.md.
 **Where the proofs stop:**
 - They start from an empty store, and take the store library's word for what it does. So they don't cover data that an earlier version saved.
 - They're about calls that return, and don't show that a request succeeds or that nothing panics.
-- They don't say that owners only change by an acceptance. The director's acquisition changes them too, with no handover list.
 - They end before a reply is written, and don't say that a route saves what was sent to it or passes on the right caller.
 - They take from the code which deals are near closing, and from the stored data each deal's date. An analyst's upload can change or clear that date by stating it, as it can an account's parent.
 
@@ -100,6 +100,7 @@ What's proved of the stored data is checked on each change as well, which covers
 **Only tested:**
 - That valid uploads, proposals and acceptances succeed, and that the replies match what's stored. Generated companies are taken through a whole reshuffle, and judged by the replies alone.
 - That the upload's route tells a field that's left out from a `null`, and saves just what its rows state (7). Generated uploads are compared with a model.
+- That an acquisition moves the account that was named, and is refused for a deal just when it would take that from someone who isn't leaving (3, 5). Generated acquisitions are compared with a model too.
 - Which deals count as near closing, and following pins and regions.
 - A conflict's cause, `outside_region`, and each workload's `current`, `target` and `tolerance_percent`.
 - Who may call each route, and that no reply tells a representative about an unaccepted proposal or someone else's moves.

@@ -245,6 +245,16 @@ pub fn acquire(take book: Book, id: Id, parent: Id, must_stay: fn(Account) -> Bo
     every _, account in result { account.owner == (old book).get(parent)?.owner }
   }
 
+  // Any other account that it returns keeps its parent, which is acquired too.
+  claim if succeeds {
+    every member, account in result {
+      member == id
+        or (account.parent is some(above)
+          and account.parent == (old book).get(member)?.parent
+          and result.has(above))
+    }
+  }
+
   claim if succeeds and is_undivided(old book) { leaves_undivided(old book, result) }
   claim if succeeds {
     every member, account in result {

@@ -246,6 +246,19 @@ fn State.has_no_new_loop(self, before: State) -> Bool {
   true
 }
 
+// Whether each account that changed owner either has a new parent, whose owner it went to, or has
+// kept its parent. Families are undivided and have no loops, so one that kept its parent is below
+// one that was acquired.
+fn State.has_moved_just_acquired(self, before: State) -> Bool {
+  @accounts.all_changes(before.accounts, (_, was, now) => match (was, now) {
+    (some(earlier), some(account)) if account.owner != earlier.owner => {
+      parent = account.parent else return false
+      earlier.parent == parent or before.accounts.get(parent)?.owner == account.owner
+    }
+    else => true
+  })
+}
+
 // Whether each account that the proposal moves was as it showed, and has only got its new owner,
 // and no other account was added, edited or removed.
 fn State.has_made_just_moves(self, before: State, proposal: Str) -> Bool {
@@ -339,6 +352,15 @@ pub State is saved_state.Stored {
     })
 
     tx.guard_rule("a deal near closing stays with its representative", deals_stay)
+
+    // The rule on acceptances, below, allows just the proposal's moves.
+    accepts_none = proposals.all_changes(before.proposals, (_, _, now) => now?.accepted is none)
+    kept_owners = tx.keeps_rule(
+      "an owner only changes by an acceptance or an acquisition",
+      not accepts_none or after.has_moved_just_acquired(before),
+    )
+
+    proved require kept_owners
 
     by_analyst = representatives.all_changes(before.representatives, (_, _, _) => role == :analyst)
     tx.guard_rule("only an analyst changes the roster", by_analyst)

@@ -25,6 +25,18 @@ fn give(edit state: State, ids: [Str], owner: book.Id) {
   }
 }
 
+// Ann's family becomes part of Bo's account, "buyer".
+fn sell_to_bo(edit state: State) {
+  give(edit state, ["top", "sub"], "bo")
+  _ = state.accounts.update("top", top => { top.parent = "buyer" })
+}
+
+fn company_with_buyer() -> State {
+  var state = company()
+  state.accounts.insert("buyer", account("bo"))
+  state
+}
+
 // Returns the rule that `user_id` would break by this edit, or "" if it's allowed.
 fn broken_by(
   user_id: Str,
@@ -47,7 +59,7 @@ test "only the administrator changes users" {
 
 test "a corporate family is never divided" {
   rule = "a corporate family is never divided"
-  expect broken_by("director", company(), state => give(edit state, ["top", "sub"], "bo")) == ""
+  expect broken_by("director", company_with_buyer(), state => sell_to_bo(edit state)) == ""
   expect broken_by("director", company(), state => give(edit state, ["top"], "bo")) == rule
   expect broken_by("director", company(), state => give(edit state, ["sub"], "bo")) == rule
   expect broken_by("director", company(), state => state.accounts.remove("top")) == rule
@@ -113,7 +125,29 @@ test "the longest chain of subsidiaries is allowed, and the longest loop isn't" 
 test "only the director changes owners" {
   (user, rule) = (each("analyst", "manager", "admin", ""), "only the director changes owners")
   expect broken_by(user, company(), state => give(edit state, ["top", "sub"], "bo")) == rule
+  expect broken_by(user, company_with_buyer(), state => sell_to_bo(edit state)) == rule
   expect broken_by(user, company(), state => state.accounts.remove("sub")) == rule
+}
+
+test "an owner only changes by an acceptance or an acquisition" {
+  rule = "an owner only changes by an acceptance or an acquisition"
+  var before = company_with_buyer()
+  before.accounts.insert("other", account("ann"))
+  expect broken_by("director", before, state => sell_to_bo(edit state)) == ""
+  expect broken_by("director", before, state => give(edit state, ["top", "sub"], "bo")) == rule
+  expect broken_by("director", before, state => state.accounts.put("sub", account("bo"))) == rule
+
+  // Neither an acquisition nor a proposal that's only made lets another account move with it.
+  expect broken_by("director", before, state => {
+    if each(false, true) { sell_to_bo(edit state) } else { add_proposal(edit state, "p") }
+    give(edit state, ["other"], "bo")
+  }) == rule
+
+  // The buyer has to be there already.
+  expect broken_by("director", company(), state => {
+    state.accounts.insert("buyer", account("bo"))
+    sell_to_bo(edit state)
+  }) == rule
 }
 
 fn enroll(edit state: State, id: Str, target: Int = 3) {
@@ -126,16 +160,16 @@ fn enroll(edit state: State, id: Str, target: Int = 3) {
 }
 
 test "a deal near closing stays with its representative, unless they're leaving" {
-  var before = company()
+  var before = company_with_buyer()
   _ = before.accounts.update("sub", sub => { sub.deal_closes = time.date(Moment.epoch()) })
   rule = "a deal near closing stays with its representative"
-  expect broken_by("director", before, state => give(edit state, ["top", "sub"], "bo")) == rule
+  expect broken_by("director", before, state => sell_to_bo(edit state)) == rule
 
   enroll(edit before, "bo")
-  expect broken_by("director", before, state => give(edit state, ["top", "sub"], "bo")) == ""
+  expect broken_by("director", before, state => sell_to_bo(edit state)) == ""
 
   enroll(edit before, "ann")
-  expect broken_by("director", before, state => give(edit state, ["top", "sub"], "bo")) == rule
+  expect broken_by("director", before, state => sell_to_bo(edit state)) == rule
 }
 
 test "removing an account takes it from its representative too" {
