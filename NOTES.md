@@ -1,13 +1,5 @@
 # Notes
 
-## Open questions for the owner
-- **How near is "near closing"?** SPEC.md doesn't say. Here it's a deal that's expected within 30 days of today in UTC, or that's overdue and still open.
-- **What if the uploaded accounts already divide a family?** Here the upload is refused, so that no family is ever stored divided. The director records an acquisition across owners, and that has to wait while the acquired accounts have a deal near closing.
-- **If the targets can't all be met, should as many as possible be?** Here the miss is shared instead. With 200 targets that were 15% too low, 53 people met theirs beforehand, and nobody did after 294 moves.
-- **Which region counts for a family that spans several?** Here it's the top parent's.
-- **May the director accept a proposal that has conflicting pins or unmet targets?** Here yes, but only by stating how many of each it reports.
-- **May an analyst alone clear or put off a deal that's near closing?** Here yes, since that's how a deal is recorded as won, lost or delayed, but it also gets around rule 3. It could instead need the director, or be listed in the next proposal.
-
 ## Rules that must always hold
 1. Every account has exactly one owner, and after a reshuffle that's someone on the roster.
 2. A corporate family is never divided, and no account is its own subsidiary.
@@ -19,18 +11,22 @@
 8. No proposal is accepted unless the director states how many people it treats as leaving, and its `leaving` list is exactly the owners who are missing from the roster.
 
 ## Other rules
+- A deal is near closing if it's expected within 30 days of today in UTC, or is overdue.
 - A leaver is any owner who isn't on the roster, so a misspelled id makes one. Nobody is leaving until there's a roster.
 - A deal near closing outranks a pin, and both outrank the targets. A deal also outranks the regions, but a pin doesn't.
+- A family's region is its top parent's.
 - A pin or a deal on any account of a family applies to the whole family.
 - If pins on one family disagree, all of them are reported, and the family goes to whichever eligible pinned person suits the targets best.
 - A pin has to name someone on the roster. If a later roster drops them, the pin is reported and not followed.
 - A family in a region that nobody covers stays with its owner, unless it's pinned or the owner is leaving. It's listed in `outside_region`, as is one that a deal holds with someone who no longer covers it. That list needs no acknowledgement.
-- Meeting targets comes before moving few accounts. If they can't all be met, the miss is shared among those who could take the work, in steps of 5% of a target. That can put someone just off their target to relieve someone who is far off theirs.
+- Meeting targets comes before moving few accounts. If they can't all be met, the miss is shared among those who could take the work, in steps of 5% of a target. That can put someone just off their target to relieve someone who is far off theirs, even if it leaves fewer people on target.
+- The director may accept a proposal despite its warnings, by stating their counts.
 - A proposal is stale, and can't be accepted, once any account, the roster or any pin has changed, or a deal that it would move has come near closing.
 - Acceptance clears all pins and keeps the roster. An accepted proposal and its handover lists are kept for good, and show accounts as they were then.
 - A proposal that was accepted before leavers had to be acknowledged shows 0 for them under `acknowledged`. One that's still open from then needs the count.
-- A parent that an upload keeps counts in the checks for loops and divided families, like one that was sent. Accounts that an upload doesn't list are left alone, and an upload that changes nothing leaves proposals open.
+- An upload that would divide a family is refused. A parent that it keeps counts in the checks for loops and divided families, like one that was sent. Accounts that an upload doesn't list are left alone, and an upload that changes nothing leaves proposals open.
 - `deal_closes` is the date of the account's earliest open deal.
+- An analyst alone may clear or put off a deal, or clear a parent, by saying so in an upload.
 - An account's owner needn't be on the roster when it's uploaded. Ids and regions are compared exactly, including their case.
 - An acquisition takes effect at once, and makes no handover list. Its reply lists the accounts that were acquired.
 - A deal near closing only blocks an acquisition that would take it from someone who isn't leaving.

@@ -43,7 +43,7 @@ A *planner* is an analyst, a manager or a director. Errors look like `{"error": 
 | `POST /logout`, `PUT /me/password` | any user | The second takes `old_password` and `new_password` |
 | `POST /users`, `GET /users`, `DELETE /users/:id` | administrator | A `role` is `analyst`, `manager`, `director`, or `representative` with a `roster_id` |
 | `POST /accounts` | analyst | Adds or updates the listed accounts, all or none. `owner` is only needed for a new one, and can't be changed here |
-| `GET /accounts`, `GET /accounts/:id` | planner | The list takes `owner`, `limit`, and a page's `next` as `from` |
+| `GET /accounts`, `GET /accounts/:id` | planner | The list takes `owner`, `limit`, and a page's `next` as `from`. A `from` that isn't a page's `next` isn't refused, and may give the first page |
 | `PUT /accounts/:id/parent` | director | Records an acquisition by `parent`, whose owner takes the account and its subsidiaries, unless that would take a deal near closing from someone who isn't leaving |
 | `DELETE /accounts/:id` | director | Removes an account that has no subsidiaries, and isn't held by a deal near closing |
 | `PUT /roster` | analyst | Replaces the roster. A target is met within its `tolerance_percent`, which is 10 by default |

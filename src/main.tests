@@ -147,6 +147,7 @@ test "accounts are listed in pages, and by owner" {
 
     rest = team.manager.get("/accounts?owner=ann&from={first.text_at("next")}")
     expect rest.int_at("accounts.size") == 1 and rest.text_at("accounts.0.id") == "cog"
+    expect team.manager.get("/accounts?owner=ann&limit=3&from=bolt").body == first.body
     expect team.director.get("/accounts").int_at("accounts.size") == 6
     expect team.director.get("/accounts/nothing").status() == 404
     expect team.admin.get("/accounts").status() == 403
