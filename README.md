@@ -43,7 +43,7 @@ A *planner* is an analyst, a manager or a director. Errors look like `{"error": 
 | `POST /logout`, `PUT /me/password` | any user | The second takes `old_password` and `new_password` |
 | `POST /users`, `GET /users`, `DELETE /users/:id` | administrator | A `role` is `analyst`, `manager`, `director`, or `representative` with a `roster_id` |
 | `POST /accounts` | analyst | Adds or updates the listed accounts, all or none. `owner` is only needed for a new one, and can't be changed here |
-| `GET /accounts`, `GET /accounts/:id` | planner | The list takes `owner`, `limit`, and a page's `next` as `from`. A `from` that isn't a page's `next` isn't refused, and may give the first page |
+| `GET /accounts`, `GET /accounts/:id` | planner | The list takes `owner`, `limit`, and a page's `next` as `from`. A `from` that isn't a page's `next` gives the first page, and not an error |
 | `PUT /accounts/:id/parent` | director | Records an acquisition by `parent`, whose owner takes the account and its subsidiaries, unless that would take a deal near closing from someone who isn't leaving |
 | `DELETE /accounts/:id` | director | Removes an account that has no subsidiaries, and isn't held by a deal near closing |
 | `PUT /roster` | analyst | Replaces the roster. A target is met within its `tolerance_percent`, which is 10 by default |
@@ -79,7 +79,7 @@ The numbers are those of the rules in NOTES.md.
 
 **Proved of single functions:**
 - The search's answer keeps rules 1 to 3, if the families that it's given are undivided.
-- An upload that's allowed has just the accounts that it lists. Each has the parent and the deal date that its row states, and otherwise those that it had (7).
+- The accounts that an upload works out to save are just those that it lists. Each has the parent and the deal date that its row states, and otherwise those that it had (7).
 - Parents are followed to the right top parent, and that only fails on a loop or a missing parent.
 - An accepted proposal has a handover list for everyone on its roster, and for each move's old and new owner. A list has exactly that person's moves (6).
 - The lists that are built for a representative have only their own moves, from accepted proposals.
@@ -88,7 +88,7 @@ The numbers are those of the rules in NOTES.md.
 - They start from an empty store, and take the store library's word for what it does. So they don't cover data that an earlier version saved.
 - They're about calls that return, and don't show that a request succeeds or that nothing panics.
 - They end before a reply is written, and don't say that a route saves what was sent to it or passes on the right caller.
-- They take from the code which deals are near closing, and from the stored data each deal's date. An analyst's upload can change or clear that date by stating it, as it can an account's parent.
+- They take from the code which deals are near closing and whose may move, and from the stored data each deal's date. An analyst's upload can change or clear that date by stating it, as it can an account's parent.
 
 **Checked at run time.** No change is saved, by any route, if it:
 - makes a loop of parents (2)
@@ -101,7 +101,7 @@ What's proved of the stored data is checked on each change as well, which covers
 - That valid uploads, proposals and acceptances succeed, and that the replies match what's stored. Generated companies are taken through a whole reshuffle, and judged by the replies alone.
 - That the upload's route tells a field that's left out from a `null`, and saves just what its rows state (7). Generated uploads are compared with a model.
 - That an acquisition moves the account that was named, and is refused for a deal just when it would take that from someone who isn't leaving (3, 5). Generated acquisitions are compared with a model too.
-- Which deals count as near closing, and following pins and regions.
+- Which deals count as near closing, that just a leaver's may move, and following pins and regions.
 - A conflict's cause, `outside_region`, and each workload's `current`, `target` and `tolerance_percent`.
 - Who may call each route, and that no reply tells a representative about an unaccepted proposal or someone else's moves.
 - That data from before leavers were acknowledged still opens, with its proposals, moves and handover lists.
