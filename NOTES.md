@@ -9,6 +9,9 @@
 6. Every account that a proposal moves is on the handover lists of both its old and its new representative.
 7. An upload never changes an account's parent or deal date unless that account's row states the field.
 8. No proposal is accepted unless the director states how many people it treats as leaving, and its `leaving` list is exactly the owners who are missing from the roster.
+9. A revision's changes are exactly the accounts whose proposed owner differs from their earlier owner.
+10. If the earlier owners still keep every rule on deals, pins, regions, families and the roster, and meet every target, a revision changes nothing.
+11. Every rule that holds for a proposal holds for a revision.
 
 ## Other rules
 - A deal is near closing if it's expected within 30 days of today in UTC, or is overdue.
@@ -20,6 +23,10 @@
 - A pin has to name someone on the roster. If a later roster drops them, the pin is reported and not followed.
 - A family in a region that nobody covers stays with its owner, unless it's pinned or the owner is leaving. It's listed in `outside_region`, as is one that a deal holds with someone who no longer covers it. That list needs no acknowledgement.
 - Meeting targets comes before moving few accounts. If they can't all be met, the miss is shared among those who could take the work, in steps of 5% of a target. That can put someone just off their target to relieve someone who is far off theirs, even if it leaves fewer people on target.
+- In a revision, changing few accounts from their earlier owners comes after the targets and before moving few. So withdrawing a pin needn't undo its move, and nothing changes for the targets' sake unless that lessens the miss.
+- An account's earlier owner is whom the revised proposal moves it to, or else its present owner.
+- A proposal can't be revised once it has been accepted, or another has been accepted since it was made.
+- A revision's changes are fixed when it's made, and outlast its acceptance and the discarding of the earlier proposal.
 - The director may accept a proposal despite its warnings, by stating their counts.
 - A proposal is stale, and can't be accepted, once any account, the roster or any pin has changed, or a deal that it would move has come near closing.
 - Acceptance clears all pins and keeps the roster. An accepted proposal and its handover lists are kept for good, and show accounts as they were then.
@@ -31,5 +38,6 @@
 - An acquisition takes effect at once, and makes no handover list. Its reply lists the accounts that were acquired.
 - A deal near closing only blocks an acquisition that would take it from someone who isn't leaving.
 - An account with a deal near closing can't be removed, unless its owner is leaving.
+- A removal or an acquisition needs no acknowledgement of leavers.
 - Removing an account or a manager removes their pins.
 - The administrator takes no part in a reshuffle, but chooses each user's role and first password, and so has to be trusted with all of it. A role can't be changed: remove the user and add them again.
