@@ -1,6 +1,7 @@
 // Shares families out among representatives, who are numbered here. It looks first for workloads
-// that meet their targets, and then for few accounts moved. That's a bin packing problem, so this
-// is a local search, which can miss the best answer. The same input always gets the same answer.
+// that meet their targets, then for few accounts changed from their earlier owners, and last for
+// few accounts moved. That's a bin packing problem, so this is a local search, which can miss the
+// best answer. The same input always gets the same answer.
 //
 // It knows nothing of deals, pins or regions, which only reach it as each family's choices.
 import ./roster { Band }
@@ -10,7 +11,12 @@ pub data Family {
   accounts: Int,
   owner: Size?,                 // none if they're leaving
   choices: Frozen<List<Size>>,  // who may have it: at least one, in rising order
+  // How many of its accounts each person is the earlier owner of. Unless a proposal is being
+  // revised, its owner has them all.
+  earlier: List<Share>,
 }
+
+pub data Share { person: Size, accounts: Int }
 
 pub data Goal { target: Int, band: Band }
 
@@ -20,7 +26,12 @@ const max_effort = 200_000_000
 const usual_steps = 20  // See `Goal.cost`.
 
 // Returns the representative for each family, who is one of its choices.
-pub fn assign(families: [Family], goals: [Goal], effort: Int = max_effort) -> List<Size> {
+pub fn assign(
+  families: [Family],
+  goals: [Goal],
+  effort: Int = max_effort,
+  is_revision: Bool = false,
+) -> List<Size> {
   claim result.size == families.size
   claim every index, family in families { family.choices.has(result[index]) }
 
@@ -28,6 +39,7 @@ pub fn assign(families: [Family], goals: [Goal], effort: Int = max_effort) -> Li
   search.make_single_moves()
   var spread = copy search
   search.make_double_moves()
+  if is_revision { search.undo_needless_changes() }
   if search.score().cost == 0 { return search.holders }
 
   // Spare work may have to pass through several regions to reach someone who has room. Aiming at
@@ -41,6 +53,7 @@ pub fn assign(families: [Family], goals: [Goal], effort: Int = max_effort) -> Li
   spread.make_single_moves()
   if spread.effort_left <= 0 { spread.make_last_moves() }
   spread.make_double_moves()
+  if is_revision { spread.undo_needless_changes() }
   if spread.score() < search.score() { spread.holders } else { search.holders }
 }
 
@@ -53,6 +66,13 @@ fn Family.moved_with(self, person: Size) -> Int {
   if @owner == person { 0 } else { @accounts }
 }
 
+// How many accounts keep their earlier owner if `person` has this family.
+fn Family.kept_with(self, person: Size) -> Int {
+  @earlier.first_where(share => share.person == person)?.accounts else 0
+}
+
+fn Family.is_at_home_with(self, person: Size) -> Bool { @owner == person or @kept_with(person) > 0 }
+
 // How bad it is to have this workload. Each unit outside the band costs 1, and 1 more for each
 // whole step that it is from the band, where the target is `steps` steps long. So if the targets
 // can't all be met, a large miss is shared out, but nothing is moved just to even out small ones.
@@ -64,15 +84,25 @@ fn Goal.cost(self, load: Int, steps: Int) -> i128 {
   i128(whole_steps + 1) * i128(2 * miss - step * whole_steps) / 2
 }
 
-// What some moves would add to the cost, and to the number of accounts moved. Less is better.
-data Effect { cost: i128 = 0, moved: Int = 0 }
+// What some moves would add to the cost, to the number of accounts that aren't with their earlier
+// owner, and to the number that aren't with their present one. Less is better.
+data Effect { cost: i128 = 0, changed: Int = 0, moved: Int = 0 }
 Effect is Ordered
+
+// Adds the accounts that a family's move would change and move, but not its cost.
+fn Effect.with_move(self, family: Family, from: Size, to: Size) -> Effect {
+  Effect {
+    cost: @cost,
+    changed: @changed + family.kept_with(from) - family.kept_with(to),
+    moved: @moved + family.moved_with(to) - family.moved_with(from),
+  }
+}
 
 fn Effect.helps(self) -> Bool { self < Effect {} }
 
-// The cost that's saved for each account moved.
+// The cost that's saved for each account changed.
 fn Effect.worth(self) -> F64 {
-  if @moved <= 0 { F64.infinity() } else { F64(0 - @cost) / F64(@moved) }
+  if @changed <= 0 { F64.infinity() } else { F64(0 - @cost) / F64(@changed) }
 }
 
 data Move { family: Size, to: Size, effect: Effect }
@@ -91,7 +121,8 @@ type Search {
   claim @holders.size == @families.size
   claim every index, family in @families { family.choices.has(@holders[index]) }
 
-// Leaves each family with its owner if it may stay, and places the others.
+// Starts each family with an earlier owner if it may, or else its present one, and places the
+// others.
 fn Search.new(families: [Family], goals: [Goal], effort: Int) -> Search {
   var search = Search {
     families,
@@ -103,7 +134,10 @@ fn Search.new(families: [Family], goals: [Goal], effort: Int) -> Search {
 
   var unplaced = List<Size>()
   for index, family in families {
-    if family.owner is some(owner) and family.may_go_to(owner) {
+    allowed = family.earlier.filter(share => family.may_go_to(share.person))
+    if allowed.max_by(share => share.accounts) is some(largest) {
+      search.place(index, largest.person)
+    } else if family.owner is some(owner) and family.may_go_to(owner) {
       search.place(index, owner)
     } else {
       unplaced.push(index)
@@ -158,7 +192,11 @@ fn Search.cost_of(self, person: Size) -> i128 { @goals[person].cost(@loads[perso
 fn Search.score(self) -> Effect {
   var total = Effect {}
   for person in 0..@goals.size { total.cost += @cost_of(person) }
-  for index, family in @families { total.moved += family.moved_with(@holders[index]) }
+  for index, family in @families {
+    total.changed += family.accounts - family.kept_with(@holders[index])
+    total.moved += family.moved_with(@holders[index])
+  }
+
   total
 }
 
@@ -173,11 +211,9 @@ fn Search.best_move(edit self, index: Size) -> Move? {
   var best: Move? = none
   for to in family.choices {
     if to == from { continue }
-    effect = Effect {
-      cost: relief + @cost_of_adding(to, family.workload),
-      moved: family.moved_with(to) - family.moved_with(from),
-    }
-
+    cost = relief + @cost_of_adding(to, family.workload)
+    if best is some(known) and known.effect.cost < cost { continue }
+    effect = Effect { cost }.with_move(family, from, to)
     if best is some(known) and known.effect <= effect { continue }
     best = Move { family: index, to, effect }
   }
@@ -186,7 +222,7 @@ fn Search.best_move(edit self, index: Size) -> Move? {
 }
 
 // Moves one family at a time until no such move helps, taking the most worthwhile first. That
-// includes sending a family back to its owner once its move is no longer needed.
+// includes sending a family back to its earlier owner once its move is no longer needed.
 fn Search.make_single_moves(edit self) {
   while @effort_left > 0 {
     var helpful = List<Move>()
@@ -220,6 +256,25 @@ fn Search.make_last_moves(edit self) {
   }
 }
 
+// Gives families back to their earlier owners until that no longer helps, however little effort is
+// left. So undoing any change that remains would add to the cost.
+fn Search.undo_needless_changes(edit self) {
+  loop {
+    before = @score()
+    for index, family in @families {
+      for share in family.earlier {
+        (from, to) = (@holders[index], share.person)
+        if to == from or not family.may_go_to(to) { continue }
+        cost = @cost_of_adding(from, 0 - family.workload) + @cost_of_adding(to, family.workload)
+        effect = Effect { cost }.with_move(family, from, to)
+        if effect.helps() { @move(index, to) }
+      }
+    }
+
+    if @score() == before { return }
+  }
+}
+
 // One representative takes a family and gives up another. That's a swap if `outgoing` goes to
 // whoever had `incoming`, and otherwise a relay.
 data DoubleMove { incoming: Size, outgoing: Size, to: Size, effect: Effect }
@@ -243,14 +298,20 @@ fn Search.best_double_move(edit self, middle: Size) -> DoubleMove? {
     if @effort_left <= 0 { break }
     from = @holders[incoming]
     if from == middle or not family.may_go_to(middle) { continue }
-    if not is_near_a_miss and @cost_of(from) == 0 and family.owner != middle { continue }
+    if not is_near_a_miss and @cost_of(from) == 0 and not family.is_at_home_with(middle) {
+      continue
+    }
 
     @effort_left -= 4 * exits.size
     for exit in exits {
       for to in [exit.to, from] {
         if not @families[exit.family].may_go_to(to) { continue }
-        effect = @effect_of_double(incoming, exit.family, to)
-        if effect < (best?.effect else Effect {}) {
+        (cost, to_beat) = (@cost_of_double(incoming, exit.family, to), best?.effect else Effect {})
+        if cost > to_beat.cost { continue }
+        effect = Effect { cost }
+          .with_move(family, from, middle)
+          .with_move(@families[exit.family], middle, to)
+        if effect < to_beat {
           best = DoubleMove { incoming, outgoing: exit.family, to, effect }
         }
       }
@@ -260,7 +321,7 @@ fn Search.best_double_move(edit self, middle: Size) -> DoubleMove? {
   best
 }
 
-fn Search.effect_of_double(self, incoming: Size, outgoing: Size, to: Size) -> Effect {
+fn Search.cost_of_double(self, incoming: Size, outgoing: Size, to: Size) -> i128 {
   (from, middle) = (@holders[incoming], @holders[outgoing])
   (taken, given) = (@families[incoming], @families[outgoing])
   cost_at_ends = if to == from {
@@ -269,13 +330,7 @@ fn Search.effect_of_double(self, incoming: Size, outgoing: Size, to: Size) -> Ef
     @cost_of_adding(from, 0 - taken.workload) + @cost_of_adding(to, given.workload)
   }
 
-  Effect {
-    cost: cost_at_ends + @cost_of_adding(middle, taken.workload - given.workload),
-    moved: taken.moved_with(middle)
-      - taken.moved_with(from)
-      + given.moved_with(to)
-      - given.moved_with(middle),
-  }
+  cost_at_ends + @cost_of_adding(middle, taken.workload - given.workload)
 }
 
 // Makes swaps and relays, and any single moves that they lead to, until none helps.

@@ -1,7 +1,8 @@
 import random
 
 fn family(workload: Int, owner: Size?, choices: [Size], accounts: Int = 1) -> Family {
-  Family { workload, accounts, owner, choices: Frozen.of(copy choices) }
+  earlier: List<Share> = if owner is some(person) { [Share { person, accounts }] } else { [] }
+  Family { workload, accounts, owner, choices: Frozen.of(copy choices), earlier }
 }
 
 fn exact(targets: [Int]) -> List<Goal> {
@@ -177,4 +178,83 @@ test "on small problems, the search is close to the best of all assignments" {
 
   expect solvable >= 100 and solved * 100 >= solvable * 95
   expect moves * 100 <= best_moves * 115
+}
+
+// ---- Revisions
+
+// The earlier proposal gave all of the family to `person`.
+fn Family.given_to(self, person: Size) -> Family {
+  Family { ..self, earlier: [Share { person, accounts: @accounts }] }
+}
+
+fn revise(families: [Family], goals: [Goal], effort: Int = max_effort) -> List<Size> {
+  assign(families, goals, effort, is_revision: true)
+}
+
+test "a revision puts the targets first, then few changes, and then few moves" {
+  one = family(10, 0, [0, 1, 2])
+  expect revise([one.given_to(1)], exact([10, 0, 0])) == [0]
+
+  anything = Goal { target: 10, band: Band { low: 0, high: 20 } }
+  expect revise([one.given_to(1)], [anything, anything, anything]) == [1]
+
+  // One of them has to change, and one of those changes saves a move.
+  families = [family(10, 2, [0, 1, 2]).given_to(1), one.given_to(1), family(10, 1, [0, 1, 2])]
+  expect revise(families, exact([10, 20, 0])) == [1, 0, 1]
+}
+
+test "a family with several earlier owners goes where the fewest of its accounts change" {
+  earlier: List<Share> =
+    [(0, 1), (1, 3), (2, 2)].map(((person, accounts)) => Share { person: Size(person), accounts })
+  (choices, holder) = each<(List<Size>, Size)>(([0, 1, 2], 1), ([0, 2], 2))
+  expect revise([Family { ..family(0, 0, choices, accounts: 6), earlier }], exact([0, 0, 0]))
+    == [holder]
+}
+
+test "families that their earlier owner can't have go back to their present ones, if that suits" {
+  owners = each<List<Size>>([0, 1], [1, 0])
+  families = owners.map(owner => family(10, owner, [0, 1]).given_to(2))
+  expect revise(families, exact([10, 10, 0])) == owners
+}
+
+type Persons = List<Person> where it.size <= 4
+
+// Each of a family's accounts has an earlier owner of its own.
+fn Drawn.revised(self, first: Person, others: Persons) -> Family {
+  everyone: List<Size> = [0, 1, 2]
+  owners = others + [first]
+  shares = everyone.map(person => Share { person, accounts: owners.count(one => one == person) })
+  Family { ..@family(), accounts: owners.size, earlier: shares.filter(share => share.accounts > 0) }
+}
+
+// The cost, counted one unit at a time.
+fn miss_of(families: [Family], goals: [Goal], holders: [Size]) -> Int {
+  var total = 0
+  for person, load in loads_of(families, goals, holders) {
+    Goal { target, band } = goals[person]
+    for unit in 0..max(band.low - load, load - band.high) {
+      total += 1 + unit / max(target / 20, 1)
+    }
+  }
+
+  total
+}
+
+test "with any effort, undoing any of a revision's changes would add to the miss" (
+  drawn: List<(Drawn, Person, Persons)>,
+  targets: [Target; 3],
+  effort: Effort,
+) {
+  families = drawn.map(((one, first, others)) => one.revised(first, others))
+  goals = exact(targets.map(target => Int(target)))
+  holders = revise(families, goals, effort)
+  for index, one in families {
+    expect one.choices.has(holders[index])
+    kept = one.earlier.filter(share => share.person == holders[index]).sum(share => share.accounts)
+    for share in one.earlier.filter(it => it.accounts > kept and one.choices.has(it.person)) {
+      var undone = copy holders
+      undone[index] = share.person
+      expect miss_of(families, goals, undone) > miss_of(families, goals, holders)
+    }
+  }
 }

@@ -1,6 +1,6 @@
 // Decides who may have each family, has ./balance choose among them, and checks its answer.
 import time
-import ./balance { Family, Goal }
+import ./balance { Family, Goal, Share }
 import ./book { Account, Book, Id, is_undivided, names_families, Region, top_parents }
 import ./pins { Pin }
 import ./roster { Roster }
@@ -11,8 +11,16 @@ pub data Inputs { book: Book, roster: Roster, pins: List<Pin>, today: time.Date 
 // The proposed owner of each account.
 pub type Owners = Map<Text, Id>
 
+// The proposal that's being revised, and whom it moves each account to. It may move some that have
+// since been removed.
+pub data Earlier { proposal: Text, moved_to: Map<Text, Id> }
+
+pub fn Earlier.owner_of(self, id: Str, account: Account) -> Id {
+  @moved_to.get(id) else account.owner
+}
+
 // Returns a new owner for every account. The roster can't be empty.
-pub fn propose(inputs: Inputs) -> Owners {
+pub fn propose(inputs: Inputs, earlier: Earlier? = none) -> Owners {
   require not inputs.roster.is_empty()
   claim every id, _ in inputs.book { result.get(id) is some(owner) and inputs.roster.has(owner) }
   claim every id, account in inputs.book {
@@ -26,7 +34,7 @@ pub fn propose(inputs: Inputs) -> Owners {
   }
 
   // `search` is proved to pass this check, unless it's given a family that's already divided.
-  owners = search(inputs)
+  owners = search(inputs, earlier)
   if not is_safe(inputs, owners) { panic("the search broke a rule") }
   owners
 }
@@ -165,7 +173,27 @@ fn Team.choices_for(self, family: Profile) -> Frozen<List<Size>> {
   eligible
 }
 
-fn search(inputs: Inputs) -> Owners {
+// Counts each family's accounts by their earlier owner, leaving out those who aren't on the roster.
+fn Team.shares_of(
+  self,
+  book: Book,
+  top_of: Map<Text, Text>,
+  earlier: Earlier?,
+) -> Map<Text, List<Share>> {
+  var by_top = Map<Text, List<Share>>()
+  for id, account in book {
+    edit shares = by_top.get_or_insert(top_of[id], [])
+    person = @numbers.get(earlier?.owner_of(id, account) else account.owner) else continue
+    match shares.find_where(share => share.person == person) {
+      some(index) => shares[index].accounts += 1
+      none => shares.push(Share { person, accounts: 1 })
+    }
+  }
+
+  by_top
+}
+
+fn search(inputs: Inputs, earlier: Earlier?) -> Owners {
   claim every id, _ in inputs.book { result.get(id) is some(owner) and inputs.roster.has(owner) }
   claim every id, account in inputs.book {
     if account.parent is some(parent) { result.get(parent) == result.get(id) }
@@ -180,14 +208,17 @@ fn search(inputs: Inputs) -> Owners {
   Families { top_of, profiles } = families_of(inputs)
   team = Team(inputs.roster)
   goals = inputs.roster.map((_, person) => Goal { target: person.target, band: person.band() })
-  families = profiles.map((_, profile) => Family {
+  shares = team.shares_of(inputs.book, top_of, earlier)
+  families = profiles.map((top, profile) => Family {
     workload: profile.workload,
     accounts: profile.accounts,
     owner: team.numbers.get(profile.owner),
     choices: team.choices_for(profile),
+    earlier: shares[top],
   })
 
-  (people, holders) = (inputs.roster.keys(), balance.assign(families, goals))
+  people = inputs.roster.keys()
+  holders = balance.assign(families, goals, is_revision: earlier is not none)
   var owners = Owners()
   for index, top in profiles.keys() { owners[top] = people[holders[index]] }
   prove every top, profile in profiles {

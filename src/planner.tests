@@ -1,4 +1,4 @@
-import ./samples { account, company, Drawn, person, pin }
+import ./samples { account, allowed_owners, company, Drawn, person, pin, Small, top_of }
 
 test "subsidiaries travel with their parent, whose region is the one that counts" {
   accounts = [
@@ -71,5 +71,49 @@ test "any company gets a proposal, and no family moves out of a region that some
     if top.parent is none and owners[id] != top.owner and is_covered {
       expect inputs.roster[owners[id]].regions.has(top.region)
     }
+  }
+}
+
+// ---- Revisions
+
+test "a withdrawn pin's move is kept, unless nobody covers the region" {
+  (region, owner) = each(("west", "bo"), ("north", "ann"))
+  inputs =
+    company([("a", account("ann", region: region))], [("ann", person(0)), ("bo", person(10))])
+  expect propose(inputs, Earlier { proposal: "p", moved_to: Map.of_pairs([("a", "bo")]) })["a"]
+    == owner
+}
+
+test "if the earlier owners keep every rule and meet every target, a revision changes nothing" (
+  drawn: Drawn,
+  picks: [Small; 8],
+  tolerance: roster.Percent,
+) {
+  var inputs = drawn.inputs(), owners = Owners()
+  for index, id in inputs.book.keys() {  // Each comes after its parent.
+    (top, allowed) = (top_of(inputs.book, id), allowed_owners(inputs, id))
+    owners[id] = owners.get(top) else allowed[picks[index % 8] % allowed.size]
+  }
+
+  for id in inputs.roster.keys() {
+    load = inputs.book.keys().filter(one => owners[one] == id).sum(one => inputs.book[one].workload)
+    inputs.roster[id].target = load + load * tolerance / 100
+    inputs.roster[id].tolerance_percent = tolerance
+  }
+
+  var moved_to = copy owners
+  moved_to.retain((id, owner) => owner != inputs.book[id].owner)
+  expect propose(inputs, Earlier { proposal: "p", moved_to }) == owners
+}
+
+test "deals, pins, regions and families bind a revision, whatever the earlier owners" (
+  drawn: Drawn,
+  moves: samples.DrawnMoves,
+) {
+  inputs = drawn.inputs()
+  owners = propose(inputs, samples.earlier(moves))
+  expect owners.size == inputs.book.size
+  for id, owner in owners {
+    expect allowed_owners(inputs, id).has(owner) and owner == owners[top_of(inputs.book, id)]
   }
 }

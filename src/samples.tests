@@ -2,7 +2,7 @@
 import time
 import ./book { Account, Book, Id }
 import ./pins { Pin }
-import ./planner { Inputs }
+import ./planner { Earlier, Inputs }
 import ./roster { Representative, Roster }
 
 // Day 0 is 2027-03-01, when a test's server starts.
@@ -89,4 +89,42 @@ pub fn Drawn.inputs(self) -> Inputs {
   }
 
   Inputs { book, roster, pins, today: in_days(0) }
+}
+
+// The number of each account that's moved, which may not exist, and whom it goes to.
+pub type DrawnMoves = List<(Small, Who)>
+
+pub fn earlier(moves: DrawnMoves) -> Earlier {
+  var moved_to = Map<Text, Id>()
+  for (number, who) in moves { moved_to["a{number}"] = who.name }
+  Earlier { proposal: "p", moved_to }
+}
+
+pub fn top_of(book: Book, id: Str) -> Text {
+  if book[id].parent is some(parent) { top_of(book, parent) } else { id }
+}
+
+pub fn family_of(book: Book, id: Str) -> List<Text> {
+  book.keys().filter(other => top_of(book, other) == top_of(book, id))
+}
+
+pub fn is_held_by_deal(inputs: Inputs, id: Str) -> Bool {
+  inputs.roster.has(inputs.book[id].owner) and family_of(inputs.book, id).any(member => {
+    inputs.book[member].deal_closes is some(date) and date <= in_days(30)
+  })
+}
+
+// Whom the rules in NOTES.md let have this account. It's slow, and shares no code with the planner.
+pub fn allowed_owners(inputs: Inputs, id: Str) -> List<Text> {
+  (top, family) = (inputs.book[top_of(inputs.book, id)], family_of(inputs.book, id))
+  if is_held_by_deal(inputs, id) { return [top.owner] }
+
+  covering = inputs.roster.keys().filter(who => inputs.roster[who].regions.has(top.region))
+  eligible = if covering.is_empty() { inputs.roster.keys() } else { covering }
+  pinned = eligible.filter(who => {
+    inputs.pins.any(one => one.representative == who and family.has(one.account))
+  })
+
+  if not pinned.is_empty() { return pinned }
+  if covering.is_empty() and inputs.roster.has(top.owner) { [top.owner] } else { eligible }
 }
