@@ -37,6 +37,7 @@ pub fn assign(
 
   var search = Search(families, goals, effort)
   search.make_single_moves()
+  needed_changes = search.score().changed
   var spread = copy search
   search.make_double_moves()
   if is_revision { search.undo_needless_changes() }
@@ -52,9 +53,32 @@ pub fn assign(
   spread.aim_at(goals, usual_steps, effort)
   spread.make_single_moves()
   if spread.effort_left <= 0 { spread.make_last_moves() }
+  if is_revision { spread.effort_left /= 2 }  // It seldom keeps this answer.
   spread.make_double_moves()
-  if is_revision { spread.undo_needless_changes() }
+  if is_revision {
+    spread.undo_needless_changes()
+    if is_upheaval(search, spread, needed_changes) { return search.holders }
+  }
+
   if spread.score() < search.score() { spread.holders } else { search.holders }
+}
+
+const handful = 5
+
+// While any target is missed, spreading the work again tends to find some small gain in many
+// changes, which would undo the review at each revision. So `spread` may only add changes out of
+// proportion to those that were needed if it halves the cost of the people whom it affects. The
+// others are left out, or one hopeless target could hide a gain for everyone else.
+fn is_upheaval(search: Search, spread: Search, needed_changes: Int) -> Bool {
+  var before: i128 = 0, after: i128 = 0
+  for person, load in search.loads {
+    if spread.loads[person] == load { continue }
+    before += search.cost_of(person)
+    after += spread.cost_of(person)
+  }
+
+  added_changes = spread.score().changed - search.score().changed
+  added_changes > max(2 * needed_changes, handful) and 2 * after > before
 }
 
 fn Family.may_go_to(self, person: Size) -> Bool {

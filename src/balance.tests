@@ -258,3 +258,39 @@ test "with any effort, undoing any of a revision's changes would add to the miss
     }
   }
 }
+
+test "a revision sends work across several regions, even if someone else's target is hopeless" {
+  var families: List<Family> = [family(each(100, 100_000), 6, [6])]
+  for owner, count in [130, 105, 105, 95, 95] {
+    families.append(List.filled(count, family(1, owner, [owner, owner + 1])))
+  }
+
+  families.append(List.filled(70, family(1, 5, [5])))
+  goals = List.filled(7, Goal { target: 100, band: Band { low: 95, high: 105 } })
+  loads = loads_of(families, goals, revise(families, goals))
+  expect loads[..6].all(load => 95 <= load <= 105)
+}
+
+// Thirty people are in a ring, where each shares a region with the next, and there's too little
+// work.
+test "revising what hasn't changed seldom stirs it up, though the targets can't be met" {
+  set_time_limit(120s)
+  var rng = random.new(1), changes = List<Int>()
+  for _ in 0..8 {
+    families = List.filled_by(600, _ => {
+      region = min(rng.below(30), rng.below(60))
+      choices: List<Size> = [Size(region), Size((region + 1) % 30)]
+      family(1 + rng.below(100), choices[0], choices.sorted())
+    })
+
+    target = families.sum(one => one.workload) / 24
+    goals =
+      List.filled(30, Goal { target, band: Band { low: target * 9 / 10, high: target * 11 / 10 } })
+    first = assign(families, goals)
+    revised = revise(List.filled_by(600, index => families[index].given_to(first[index])), goals)
+    expect miss_of(families, goals, revised) <= miss_of(families, goals, first)
+    changes.push(List.filled_by(600, index => revised[index] != first[index]).count(it => it))
+  }
+
+  expect changes.all(count => count <= handful)
+}
