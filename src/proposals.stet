@@ -1,13 +1,15 @@
-// The routes that make, show and accept proposals.
+// The routes that make, revise, show and accept proposals.
 import error
 import format
 import json { Json }
 import time
 import server/http { Created, Reply, Request, Response }
+import server/saved_state { Tx }
 import server/verbs { Verbs }
 import ./access { Analyst, Director, Planner }
 import ./book { Account }
 import ./moves { Move }
+import ./planner { Earlier }
 import ./plans { Plan }
 import ./report { Report, Warnings }
 import ./state {
@@ -20,6 +22,7 @@ pub fn add_routes(edit router: http.Router<Text>) {
   // A proposal holds the whole company in memory. test/longest.stet makes the one that needs most.
   router.with(http.Options { cpu: 60s, time_limit: 120s, memory: 1 << 30 }, group => {
     group.write("POST /proposals", propose)
+    group.write("POST /proposals/:id/revisions", revise)
     group.read("GET /proposals", list)
     group.read("GET /proposals/:id", show)
     group.read("GET /proposals/:id/moves", list_moves)
@@ -33,19 +36,23 @@ data Summary {
   made_by: Text,
   made_at: Moment,
   moved_accounts: Int,
+  revises: Text?,
+  changed_accounts: Int?,
   accepted: Acceptance?,
 }
 
 data ProposalView is Json { summary: format.Flat<Summary>, report: format.Flat<Report> }
 
 fn summary_of(state: State, id: Str, proposal: Proposal, now: Moment) -> Summary {
-  Proposal { made_by, made_at, moved_accounts, accepted, .. } = proposal
+  Proposal { made_by, made_at, moved_accounts, change_list, accepted, .. } = proposal
   Summary {
     id,
     status: state.status_of(id, time.date(now)),
     made_by,
     made_at,
     moved_accounts,
+    revises: change_list?.revises,
+    changed_accounts: change_list?.changes.size,
     accepted,
   }
 }
@@ -58,24 +65,59 @@ fn view(state: State, id: Str, now: Moment) -> ProposalView {
   }
 }
 
-fn plan(state: State, today: time.Date) -> Plan {
+// A plan, and how many proposals had been accepted when its inputs were read.
+type Draft { plan: Plan, acceptances_before: Int }
+
+fn draft(state: State, today: time.Date, earlier: Earlier? = none) -> Draft {
   inputs = state.inputs(today)
   if inputs.roster.is_empty() {
     fail error.conflict("upload a roster first", code: "no_roster")
   }
 
-  Plan(inputs)
+  Draft { plan: Plan(inputs, earlier), acceptances_before: state.acceptances() }
+}
+
+fn save(edit state: State, edit tx: Tx, drafted: Draft) -> Response {
+  id = tx.new_id()
+  state.add_proposal(
+    id,
+    drafted.plan,
+    drafted.acceptances_before,
+    state.name_of(tx.user_id),
+    tx.now,
+  )
+  Created(view(state, id, tx.now)).respond()
 }
 
 // The search can take seconds, so it runs before the change, where it holds up no other writer.
 // If one of those changes its inputs meanwhile, the proposal is saved as stale.
 fn propose(caller: Planner, request: Request) -> Response {
   today = time.date(Clock.now())
-  planned = database.read(request, state => plan(state, today))
+  drafted = database.read(request, state => draft(state, today))
+  database.write(request, caller.by, (state, tx) => save(edit state, edit tx, drafted))
+}
+
+fn check_revisable(state: State, id: Str) {
+  error.found(state.proposals.read(id, proposal => {
+    if proposal.accepted is not none { fail already_accepted() }
+    if state.has_accepted_since(proposal) {
+      fail error.conflict("another proposal has been accepted since", code: "superseded")
+    }
+  }))
+}
+
+// Only the change refuses, since the proposal may be accepted or discarded during the search, and
+// since a repeat of an idempotency key has to get its first reply even after that.
+fn revise(caller: Planner, request: Request, id: Str) -> Response {
+  today = time.date(Clock.now())
+  drafted: Draft? = database.read(request, state => {
+    check_revisable(state, id) catch _ { return none }
+    some(draft(state, today, state.as_earlier(id)))
+  })
+
   database.write(request, caller.by, (state, tx) => {
-    id = tx.new_id()
-    state.add_proposal(id, planned, state.name_of(tx.user_id), tx.now)
-    Created(view(state, id, tx.now)).respond()
+    check_revisable(state, id)
+    save(edit state, edit tx, error.found(drafted))
   })
 }
 

@@ -3,9 +3,10 @@ import time
 import server/saved_state { Tx }
 import server/store
 import ./book { Account, Book, Id, max_accounts }
+import ./changes { ChangeList }
 import ./moves { Move }
 import ./pins { max_pins, Pin }
-import ./planner { Inputs }
+import ./planner { Earlier, Inputs }
 import ./plans { Plan }
 import ./report { Report, Warnings }
 import ./roster { Representative, Roster }
@@ -24,6 +25,9 @@ pub data Proposal {
   moved_accounts: Int,
   report: Report,
   accepted: Acceptance? = none,
+  change_list: ChangeList? = none,  // if it revises another
+  // How many proposals had been accepted when it was made. Older versions didn't save that.
+  acceptances_before: Int? = none,
 }
 
 pub data Acceptance { by: Text, at: Moment, acknowledged: Warnings }
@@ -108,9 +112,50 @@ pub fn State.inputs(self, today: time.Date) -> Inputs {
   Inputs { book: @book(), roster: @roster(), pins: @all_pins(), today }
 }
 
+pub fn State.acceptances(self) -> Int { @proposals.count_by(it => it.status, "accepted") }
+
+// Whether any proposal has been accepted since this one was made.
+pub fn State.has_accepted_since(self, proposal: Proposal) -> Bool {
+  if proposal.acceptances_before is some(count) { return @acceptances() > count }
+
+  // An acceptance raises the State's revision if it moves anything, so times are the last resort.
+  for row in @proposals.all_with_key(it => it.status, "accepted") {
+    other = row.value()
+    is_later =
+      other.moved_accounts > 0 or (other.accepted is some(it) and it.at >= proposal.made_at)
+    if other.revision > proposal.revision or (other.revision == proposal.revision and is_later) {
+      return true
+    }
+  }
+
+  false
+}
+
+// The proposal `id`, as a revision needs it.
+pub fn State.as_earlier(self, id: Str) -> Earlier {
+  claim result.proposal == id
+  claim @moves.row(id) is some(moves)
+    and (every move in moves { result.moved_to.has(move.id) })
+    and every account, to in result.moved_to {
+      any move in moves { move.id == account and move.to == to }
+    }
+
+  moved_to = @moves.read(id, moves => Map.of(moves, move => (move.id, move.to)))
+    else panic("every proposal has its moves")
+  Earlier { proposal: id, moved_to }
+}
+
 // The plan may have been made from an earlier State, and is then stale from the start. That's told
 // from its inputs and not from a revision, so that a proof can rely on it.
-pub fn State.add_proposal(edit self, id: Str, plan: Plan, made_by: Str, made_at: Moment) {
+// `acceptances_before` is that earlier State's too.
+pub fn State.add_proposal(
+  edit self,
+  id: Str,
+  plan: Plan,
+  acceptances_before: Int,
+  made_by: Str,
+  made_at: Moment,
+) {
   claim @has_plan(id)
 
   is_current = plan.inputs == @inputs(plan.inputs.today)
@@ -121,6 +166,8 @@ pub fn State.add_proposal(edit self, id: Str, plan: Plan, made_by: Str, made_at:
     made_at,
     moved_accounts: plan.moves.size,
     report: plan.report,
+    change_list: plan.change_list,
+    acceptances_before,
   })
 
   prove @is_plan_of(id, plan)

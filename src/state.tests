@@ -260,7 +260,7 @@ test "a proposal's moves never change" {
     == "a proposal's moves never change"
 }
 
-type Rewrite = revision | report | count
+type Rewrite = revision | report | count | changes
 
 test "a proposal isn't rewritten, before its acceptance or along with it" {
   (rewrite, is_accepted) = (each(Rewrite.all), each(false, true))
@@ -270,6 +270,7 @@ test "a proposal isn't rewritten, before its acceptance or along with it" {
       :revision => proposal.revision -= 1
       :report => proposal.report.leaving.push("someone")
       :count => proposal.moved_accounts = 0
+      :changes => proposal.change_list = ChangeList { revises: "q", changes: [] }
     })
   }) == "a proposal only changes by being accepted"
 }
@@ -314,7 +315,7 @@ test "a plan is saved as stale if its inputs changed while it was being made" {
     :pin => state.pins.put(("sub", "manager"), "bo")
   }
 
-  state.add_proposal("p", plan, "analyst", Moment.epoch())
+  state.add_proposal("p", plan, 0, "analyst", Moment.epoch())
   expect state.status_of("p", today) == if meanwhile is :nothing { Status.open } else { :stale }
   expect state.moves.get("p") == plan.moves and state.proposals.get("p")?.report == plan.report
 }
@@ -338,6 +339,26 @@ fn mark_accepted(edit state: State, acknowledged: Warnings = one_leaver) {
   _ = state.proposals.update("p", proposal => {
     proposal.accepted = Acceptance { by: "director", at: Moment.epoch(), acknowledged }
   })
+}
+
+test "of a proposal that an older version saved, it's told whether another was accepted since" {
+  // These are the accepted one's revision, moves and time, where the older one has 0 for each.
+  (revision, moved_accounts, at, is_since) = each(
+    (-1, 2, 1s, false),
+    (1, 0, 0s - 1s, true),
+    (0, 2, 0s - 1s, true),
+    (0, 0, 0s - 1s, false),
+    (0, 0, 0s, true),
+  )
+
+  var state = company()
+  add_proposal(edit state, "older")
+  older = state.proposals.get("older") else panic("it was just added")
+  expect not state.has_accepted_since(older)
+
+  accepted = Acceptance { by: "director", at: Moment.epoch() + at, acknowledged: one_leaver }
+  state.proposals.insert("other", Proposal { ..older, revision, moved_accounts, accepted })
+  expect state.has_accepted_since(older) == is_since
 }
 
 // Accepts the proposal "p", which gives Ann's family to Bo.
@@ -521,9 +542,9 @@ test "the rules let any company be uploaded, and its plan be saved and accepted"
   }
 
   (plan, now) = (Plan(state.inputs(inputs.today)), samples.midnight(0))
-  expect broken_by("analyst", state, after => after.add_proposal("p", plan, "analyst", now), now)
+  expect broken_by("analyst", state, after => after.add_proposal("p", plan, 0, "analyst", now), now)
     == ""
-  state.add_proposal("p", plan, "analyst", now)
+  state.add_proposal("p", plan, 0, "analyst", now)
   expect broken_by("director", state, after => {
     after.make_moves("p")
     after.remove_pins(after.pins.keys_in(:all))

@@ -38,11 +38,12 @@ spec fn State.has_plan(self, id: Text) -> Bool {
   any plan: Plan { @is_plan_of(id, plan) }
 }
 
-// The proposal `id` has this plan's report and moves. Unless it's out of date, the plan was made
-// from what's stored now.
+// The proposal `id` has this plan's report, changes and moves. Unless it's out of date, the plan
+// was made from what's stored now.
 pub spec fn State.is_plan_of(self, id: Text, plan: Plan) -> Bool {
   @proposals.row(id) is some(proposal)
     and proposal.report == plan.report
+    and proposal.change_list == plan.change_list
     and @moves.row(id) == plan.moves
     and (proposal.revision < @revision or (proposal.revision == @revision and @holds(plan.inputs)))
 }
@@ -79,6 +80,7 @@ spec fn State.keeps_proposal(self, before: State, id: Text) -> Bool {
   before.proposals.row(id) is some(was)
     and @proposals.row(id) is some(now)
     and now.report == was.report
+    and now.change_list == was.change_list
     and now.revision == was.revision
     and @moves.row(id) == before.moves.row(id)
 }
