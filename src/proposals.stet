@@ -7,7 +7,8 @@ import server/http { Created, Reply, Request, Response }
 import server/saved_state { Tx }
 import server/verbs { Verbs }
 import ./access { Analyst, Director, Planner }
-import ./book { Account }
+import ./book { Account, Id }
+import ./changes { Change }
 import ./moves { Move }
 import ./planner { Earlier }
 import ./plans { Plan }
@@ -26,6 +27,7 @@ pub fn add_routes(edit router: http.Router<Text>) {
     group.read("GET /proposals", list)
     group.read("GET /proposals/:id", show)
     group.read("GET /proposals/:id/moves", list_moves)
+    group.read("GET /proposals/:id/changes", list_changes)
     group.write("POST /proposals/:id/accept", accept)
   })
 }
@@ -171,6 +173,18 @@ data MoveList is Json { moves: List<MoveView> }
 
 fn list_moves(_: Planner, request: Request, id: Str) -> MoveList {
   database.read(request, state => MoveList { moves: view_moves(error.found(state.moves.get(id))) })
+}
+
+data Wanted is http.Query { representative: Id? = none }
+data Changes is Json { changes: List<Change> }
+
+fn list_changes(_: Planner, request: Request, id: Str, wanted: Wanted) -> Changes {
+  database.read(request, state => {
+    change_list = error.found(state.proposals.read(id, proposal => proposal.change_list))
+      else fail error.conflict("the proposal isn't a revision", code: "not_a_revision")
+    person = wanted.representative else return Changes { changes: change_list.changes }
+    Changes { changes: change_list.changes.filter(one => one.was == person or one.now == person) }
+  })
 }
 
 fn discard(analyst: Analyst, request: Request, id: Str) -> Response {
