@@ -1,19 +1,25 @@
-// Starts the built server on data that was saved before leavers had to be acknowledged. Each file
-// in older/ is that version's data/state.1, without its padding. Ann owned Acme, Labs and Bolt, the
-// roster had "anne" and "bo", and a proposal was made. In one of them it was accepted with {}.
+// Starts the built server on data that older versions saved. Each file in older/ is such a
+// version's data/state.1, without its padding.
 import exec
 import io
 import json { Json }
 import web
 import ./harness { log_in, start }
 
+// These are from before leavers had to be acknowledged. Ann owned Acme, Labs and Bolt, the roster
+// had "anne" and "bo", and a proposal was made. In one of them it was accepted with {}.
 const with_open_proposal: [u8] = embed "older/open.journal"
 const with_accepted_proposal: [u8] = embed "older/accepted.journal"
+
+// This is from before revisions, and has what `set_up_review` in src/main.tests leaves.
+const with_reviewed_proposal: [u8] = embed "older/reviewed.journal"
 
 data Warnings { pin_conflicts: Int, unmet_targets: Int, leaving: Int }
 data Acceptance { acknowledged: Warnings }
 data Proposal is Json { id: Text, status: Text, accepted: Acceptance? = none }
 data Proposals is Json { proposals: List<Proposal> }
+data Move { account: Text, to: Text }
+data Moves is Json { moves: List<Move> }
 
 // These moves and lists are as that version showed them.
 const acme = `{"account":"acme","name":"acme","workload":20,"from":"ann","to":"anne"}`
@@ -85,7 +91,31 @@ fn an_accepted_proposal_shows_no_count() {
   stop(server)
 }
 
+fn an_older_proposal_is_revised_until_another_is_accepted() {
+  server = start_on(with_reviewed_proposal)
+  director = log_in("director")
+  earlier: Url = "/proposals/{only_proposal(director).id}"
+  revised: Url = "/proposals/{director.post_json<Proposal>("{earlier}/revisions", `{}`).id}"
+  if director.get("{revised}/changes").body != `{"changes":[]}`.bytes { panic("it has changes") }
+
+  moves = director.get_json<Moves>("{revised}/moves").moves
+  if moves.map(move => "{move.account} {move.to}").join(", ")
+      != "acme bo, cog ann, dyn bo, labs bo" {
+    panic("it doesn't have the same moves")
+  }
+
+  _ = director.post("{revised}/accept", :json(`{"leaving":1}`))
+  :response(refused) = director.send("{earlier}/revisions", web.Request { method: "POST" })
+    else panic("there was no reply")
+  if refused.status != 409 or not refused.body.contains("superseded") {
+    panic("it isn't superseded")
+  }
+
+  stop(server)
+}
+
 fn main() {
   an_open_proposal_needs_the_count()
   an_accepted_proposal_shows_no_count()
+  an_older_proposal_is_revised_until_another_is_accepted()
 }
