@@ -1,6 +1,6 @@
 // Takes the built server through a reshuffle that needs the most memory. Every text is as long as
 // it may be, and the report has all that it can: each account has a leaver of its own, a region
-// that nobody covers and a pin that can't be followed.
+// that nobody covers and a pin that can't be followed. A revision changes every account too.
 import exec
 import json { Json }
 import tasks
@@ -16,6 +16,8 @@ data Person { id: Text, name: Text, regions: List<Text>, target: Int }
 data Roster is Json { representatives: List<Person> }
 data Conflict { cause: Text }
 data Proposal is Json { id: Text, moved_accounts: Int, pin_conflicts: List<Conflict> }
+data Change { account: Text }
+data Changes is Json { changes: List<Change> }
 data Handover { representative: Text }
 data Handovers is Json { handovers: List<Handover> }
 
@@ -55,6 +57,16 @@ fn call(api: web.Client, method: Str, path: Url, body: Str? = none) -> web.Respo
   })
 }
 
+// Returns its path.
+fn make_whole_proposal(api: web.Client, route: Url) -> Url {
+  proposal = json.decode<Proposal>(call(api, "POST", route).body)
+  if proposal.moved_accounts != account_count or proposal.pin_conflicts.size != account_count {
+    panic("the proposal doesn't have every account and every pin")
+  }
+
+  "/proposals/{proposal.id}"
+}
+
 fn main() {
   var server = start()
   admin = log_in("admin")
@@ -68,13 +80,10 @@ fn main() {
     _ = call(manager, "PUT", "/accounts/{long_id("account", number)}/pin", pin)
   })
 
+  earlier = json.decode<Proposal>(call(analyst, "POST", "/proposals").body)
   _ = call(analyst, "PUT", "/roster", roster("person"))
-  proposal = json.decode<Proposal>(call(analyst, "POST", "/proposals").body)
-  if proposal.moved_accounts != account_count or proposal.pin_conflicts.size != account_count {
-    panic("the proposal doesn't have every account and every pin")
-  }
-
-  path: Url = "/proposals/{proposal.id}"
+  _ = make_whole_proposal(analyst, "/proposals")
+  path = make_whole_proposal(analyst, "/proposals/{earlier.id}/revisions")
   for page in ["accounts", "roster", "pins", "proposals"] { _ = call(director, "GET", "/{page}") }
   _ = call(director, "GET", "{path}/moves")
   warnings = json.object().put("pin_conflicts", account_count).put("leaving", account_count)
@@ -83,6 +92,9 @@ fn main() {
   _ = exec.stop(server, :kill, 0s)
   server = start()
   _ = call(director, "GET", path)
+  changes = json.decode<Changes>(call(director, "GET", "{path}/changes").body).changes
+  if changes.size != account_count { panic("the revision doesn't change every account") }
+
   lists = json.decode<Handovers>(call(director, "GET", "{path}/handovers").body).handovers
   if lists.size != people + account_count { panic("someone has no handover list") }
   _ = call(director, "GET", "{path}/handovers/{lists[0].representative}")
