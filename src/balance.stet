@@ -34,8 +34,12 @@ pub fn assign(
 ) -> List<Size> {
   claim result.size == families.size
   claim every index, family in families { family.choices.has(result[index]) }
+  claim if may_all_stay(families) and earlier_owners_meet(families, goals) {
+    every index, family in families { result[index] == family.earlier[0].person }
+  }
 
   var search = Search(families, goals, effort)
+  if search.is_settled() { return search.holders }
   search.make_single_moves()
   needed_changes = search.score().changed
   var spread = copy search
@@ -61,6 +65,25 @@ pub fn assign(
   }
 
   if spread.score() < search.score() { spread.holders } else { search.holders }
+}
+
+// Each family has one earlier owner, who may have it.
+spec fn may_all_stay(families: [Family]) -> Bool {
+  every family in families {
+    family.earlier.size == 1
+      and family.earlier[0].accounts == family.accounts
+      and family.may_go_to(family.earlier[0].person)
+  }
+}
+
+spec fn earlier_load(families: [Family], person: Int) -> Int {
+  families.sum(family => if family.earlier.first()?.person == person { family.workload } else { 0 })
+}
+
+spec fn earlier_owners_meet(families: [Family], goals: [Goal]) -> Bool {
+  every person, goal in goals {
+    goal.band.low <= earlier_load(families, person) <= goal.band.high
+  }
 }
 
 const handful = 5
@@ -148,6 +171,13 @@ type Search {
 // Starts each family with an earlier owner if it may, or else its present one, and places the
 // others.
 fn Search.new(families: [Family], goals: [Goal], effort: Int) -> Search {
+  claim identical(result.families, families) and result.goals == goals
+  claim if may_all_stay(families) {
+    (every index, family in families { result.holders[index] == family.earlier[0].person })
+      and result.loads.size == goals.size
+      and every person, load in result.loads { load == earlier_load(families, person) }
+  }
+
   var search = Search {
     families,
     goals: copy goals,
@@ -158,6 +188,13 @@ fn Search.new(families: [Family], goals: [Goal], effort: Int) -> Search {
 
   var unplaced = List<Size>()
   for index, family in families {
+    invariant search.loads.size == goals.size
+    invariant if may_all_stay(families) {
+      unplaced.is_empty()
+        and (every done in 0..index { search.holders[done] == families[done].earlier[0].person })
+        and every person, load in search.loads { load == earlier_load(families[..index], person) }
+    }
+
     allowed = family.earlier.filter(share => family.may_go_to(share.person))
     if allowed.max_by(share => share.accounts) is some(largest) {
       search.place(index, largest.person)
@@ -180,6 +217,19 @@ fn Search.new(families: [Family], goals: [Goal], effort: Int) -> Search {
   }
 
   search
+}
+
+// Whether every target is met with no account changed, which can't be bettered.
+fn Search.is_settled(self) -> Bool {
+  for person, goal in @goals {
+    if not (goal.band.low <= @loads[person] <= goal.band.high) { return false }
+  }
+
+  for index, family in @families {
+    if family.kept_with(@holders[index]) != family.accounts { return false }
+  }
+
+  true
 }
 
 fn Search.aim_at(edit self, goals: [Goal], steps: Int, effort: Int) {

@@ -44,14 +44,18 @@ pub fn changes_from(earlier: Earlier, inputs: Inputs, owners: Owners) -> ChangeL
   families = families_of(inputs)
   divided = divided_families(earlier, inputs.book, families.top_of)
   covered = Set.of(inputs.roster.values().flat_map(person => person.regions))
-  changes = inputs.book.filter_map((id, account) => {
+  var changes = List<Change>()
+  for id, account in inputs.book {
+    invariant changes.all_distinct(change => change.account)
+    invariant every change in changes { not _rest.has(change.account) }
+
     (was, now) = (earlier.owner_of(id, account), owners[id])
-    if was == now { return none }
+    if was == now { continue }
     top = families.top_of[id]
     family = families.profiles[top]
     reason =
       reason_for(was, now, family, divided.has(top), inputs.roster, covered.has(family.region))
-    Change {
+    changes.push(Change {
       account: id,
       name: account.name,
       workload: account.workload,
@@ -60,8 +64,8 @@ pub fn changes_from(earlier: Earlier, inputs: Inputs, owners: Owners) -> ChangeL
       was,
       now,
       reason,
-    }
-  })
+    })
+  }
 
   ChangeList { revises: earlier.proposal, changes }
 }
