@@ -40,31 +40,8 @@ pub fn assign(
 
   var search = Search(families, goals, effort)
   if search.is_settled() { return search.holders }
-  search.make_single_moves()
-  needed_changes = search.score().changed
-  var spread = copy search
-  search.make_double_moves()
-  if is_revision { search.undo_needless_changes() }
-  if search.score().cost == 0 { return search.holders }
-
-  // Spare work may have to pass through several regions to reach someone who has room. Aiming at
-  // the exact targets in fine steps spreads it that far. The usual measure then undoes the moves
-  // that weren't worth making.
-  exact_goals =
-    goals.map(goal => Goal { ..goal, band: Band { low: goal.target, high: goal.target } })
-  spread.aim_at(exact_goals, steps: 200, effort)
-  spread.make_single_moves()
-  spread.aim_at(goals, usual_steps, effort)
-  spread.make_single_moves()
-  if spread.effort_left <= 0 { spread.make_last_moves() }
-  if is_revision { spread.effort_left /= 2 }  // It seldom keeps this answer.
-  spread.make_double_moves()
-  if is_revision {
-    spread.undo_needless_changes()
-    if is_upheaval(search, spread, needed_changes) { return search.holders }
-  }
-
-  if spread.score() < search.score() { spread.holders } else { search.holders }
+  if is_revision { search.improve_revision(effort) } else { search.improve_afresh(effort) }
+  search.holders
 }
 
 // Each family has one earlier owner, who may have it.
@@ -84,24 +61,6 @@ spec fn earlier_owners_meet(families: [Family], goals: [Goal]) -> Bool {
   every person, goal in goals {
     goal.band.low <= earlier_load(families, person) <= goal.band.high
   }
-}
-
-const handful = 5
-
-// While any target is missed, spreading the work again tends to find some small gain in many
-// changes, which would undo the review at each revision. So `spread` may only add changes out of
-// proportion to those that were needed if it halves the cost of the people whom it affects. The
-// others are left out, or one hopeless target could hide a gain for everyone else.
-fn is_upheaval(search: Search, spread: Search, needed_changes: Int) -> Bool {
-  var before: i128 = 0, after: i128 = 0
-  for person, load in search.loads {
-    if spread.loads[person] == load { continue }
-    before += search.cost_of(person)
-    after += spread.cost_of(person)
-  }
-
-  added_changes = spread.score().changed - search.score().changed
-  added_changes > max(2 * needed_changes, handful) and 2 * after > before
 }
 
 fn Family.may_go_to(self, person: Size) -> Bool {
@@ -407,11 +366,12 @@ fn Search.cost_of_double(self, incoming: Size, outgoing: Size, to: Size) -> i128
   cost_at_ends + @cost_of_adding(middle, taken.workload - given.workload)
 }
 
-// Makes swaps and relays, and any single moves that they lead to, until none helps.
-fn Search.make_double_moves(edit self) {
+// Makes swaps and relays through these people, and any single moves that they lead to, until none
+// helps.
+fn Search.make_double_moves(edit self, middles: [Size]) {
   while @effort_left > 0 {
     before = @score()
-    for middle in 0..@goals.size {
+    for middle in middles {
       double = @best_double_move(middle) else continue
       @move(double.incoming, middle)
       @move(double.outgoing, double.to)
@@ -420,4 +380,85 @@ fn Search.make_double_moves(edit self) {
     @make_single_moves()
     if @score() == before { return }
   }
+}
+
+fn Search.everyone(self) -> List<Size> { List.filled_by(@goals.size, person => Size(person)) }
+
+// Spare work may have to pass through several regions to reach someone who has room. Aiming at the
+// exact targets in fine steps spreads it that far. The usual measure then undoes the moves that
+// weren't worth making.
+fn Search.spread_work(edit self, effort: Int) {
+  goals = copy @goals
+  exact_goals =
+    goals.map(goal => Goal { ..goal, band: Band { low: goal.target, high: goal.target } })
+  @aim_at(exact_goals, steps: 200, effort)
+  @make_single_moves()
+  @aim_at(goals, usual_steps, effort)
+  @make_single_moves()
+  if @effort_left <= 0 { @make_last_moves() }
+}
+
+fn Search.improve_afresh(edit self, effort: Int) {
+  @make_single_moves()
+  var spread = copy self
+  @make_double_moves(@everyone())
+  if @score().cost == 0 { return }
+
+  spread.spread_work(effort)
+  spread.make_double_moves(@everyone())
+  if spread.score() < @score() { self = spread }
+}
+
+// While any target is missed, searching the whole company again tends to find some small gain in
+// many changes, which would undo the review at each revision. So this first makes single moves, and
+// double moves just where the rules have forced a change. The two wider searches each have to be
+// worth what they add to that.
+fn Search.improve_revision(edit self, effort: Int) {
+  disturbed = @disturbed()
+  @make_single_moves()
+  var spread = copy self
+  allowance = max(2 * @score().changed, handful)
+  @make_double_moves(disturbed)
+  @undo_needless_changes()
+
+  var wider = copy self
+  wider.make_double_moves(@everyone())
+  wider.undo_needless_changes()
+  if wider.outweighs(self, allowance) { self = wider }
+  if @score().cost == 0 { return }
+
+  spread.spread_work(effort)
+  spread.effort_left /= 2  // This answer is seldom kept.
+  spread.make_double_moves(@everyone())
+  spread.undo_needless_changes()
+  if spread.outweighs(self, allowance) { self = spread }
+}
+
+const handful = 5
+
+// The people who have gained or lost an account, compared with its earlier owner.
+fn Search.disturbed(self) -> List<Size> {
+  var people = Set<Size>()
+  for index, family in @families {
+    if family.kept_with(@holders[index]) == family.accounts { continue }
+    people.add(@holders[index])
+    for share in family.earlier { people.add(share.person) }
+  }
+
+  people.keys().sorted()
+}
+
+// A better answer may add `allowance` changes to the other's, or any number if it halves the cost
+// of the people whom it affects. The rest are left out, or one hopeless target could hide that
+// gain.
+fn Search.outweighs(self, other: Search, allowance: Int) -> Bool {
+  var before: i128 = 0, after: i128 = 0
+  for person, load in @loads {
+    if other.loads[person] == load { continue }
+    before += other.cost_of(person)
+    after += @cost_of(person)
+  }
+
+  is_modest = @score().changed - other.score().changed <= allowance
+  @score() < other.score() and (is_modest or 2 * after <= before)
 }
