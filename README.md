@@ -1,6 +1,6 @@
 # Sales Territory Reshuffle
 
-An HTTP service that stages the yearly reassignment of customer accounts. An analyst uploads the accounts and the new roster, and the service proposes owners that meet the workload targets with few moves. Managers pin accounts and run it again. The director accepts a proposal, which changes the owners and gives every representative a handover list.
+An HTTP service that stages the yearly reassignment of customer accounts. An analyst uploads the accounts and the new roster, and the service proposes owners that meet the workload targets with few moves. Managers pin accounts, and either revise the proposal or start afresh. The director accepts a proposal, which changes the owners and gives every representative a handover list.
 
 ## Running it
 
@@ -52,6 +52,8 @@ A *planner* is an analyst, a manager or a director. Errors look like `{"error": 
 | `DELETE /accounts/:id/pins` | director | Clears every manager's pin on the account |
 | `POST /proposals`, `GET /proposals/:id` | planner | A proposal's `status`, `moved_accounts`, `pin_conflicts`, `unmet_targets`, `outside_region`, `leaving` and `workloads` |
 | `GET /proposals`, `GET /proposals/:id/moves` | planner | All proposals, newest first, and one's changes of owner |
+| `POST /proposals/:id/revisions` | planner | Makes a new proposal that stays close to this one. It gets 409 `already_accepted`, or `superseded` if another has been accepted since this one was made |
+| `GET /proposals/:id/changes` | planner | What a revision changed, or else 409 `not_a_revision`. `representative` keeps the changes to or from that person |
 | `DELETE /proposals/:id` | analyst | Discards one that wasn't accepted |
 | `POST /proposals/:id/accept` | director | Takes the number of `pin_conflicts`, `unmet_targets` and people `leaving` that it reports, each 0 if left out. Any other number gets 409 `not_acknowledged`. The proposal then shows them in `accepted.acknowledged` |
 | `GET /proposals/:id/handovers`, `…/handovers/:representative` | planner | What each person `hands_over` and `takes_on` |
@@ -60,10 +62,40 @@ A *planner* is an analyst, a manager or a director. Errors look like `{"error": 
 
 In an upload, leaving out an account's `parent` or `deal_closes` keeps what's stored, which for a new account is none. `null` clears it, and a value replaces it. So **to record that a deal was won or lost, send `"deal_closes": null`.**
 
-There can be 50,000 accounts, 1,000 representatives, 50,000 pins and 100 unaccepted proposals. A proposal for 5,000 accounts takes under a second, or up to about 15 seconds if the targets can't be met. At those limits it takes up to about 25 seconds, and may use 1 GiB of memory. Saved proposals are kept in memory too, where 100 that each move 50,000 accounts take 2.5 GB or more.
+There can be 50,000 accounts, 1,000 representatives, 50,000 pins and 100 unaccepted proposals. A proposal for 5,000 accounts takes under a second, or up to about 15 seconds if the targets can't be met. At those limits it takes up to about 25 seconds, and may use 1 GiB of memory. Saved proposals are kept in memory too, where 100 that each move 50,000 accounts take 2.5 GB or more. A revision's changes add to that.
+
+## Revising a proposal
+A revision is made from today's accounts, roster and pins, and leaves the earlier proposal as it was. An account's *earlier owner* is whom that proposal moves it to, or else its present owner. A revision aims first at the targets, then at changing few accounts from their earlier owners, and last at few moves. It also shows `revises` and `changed_accounts`, and is otherwise like any proposal, with moves from the present owners.
+
+Its changes are in order of account id. Each has `account`, `name`, `workload`, `family` (the top parent), `owner` (the present one), `was` (the earlier owner), `now`, and the first `reason` that applies:
+
+| `reason` | Meaning |
+|-|-|
+| `deal` | A deal near closing holds its family |
+| `pin` | A pin on its family names `now` |
+| `family` | Its family's accounts have different earlier owners |
+| `roster` | `was` isn't on the roster |
+| `region` | The rules on regions don't allow `was` |
+| `balance` | Anything else |
+
+These are the accounts that a revision changed after one more random pin, over 15 pins in each company. The companies have uneven workloads, families, deals and leavers. The times are for one new proposal and the median revision.
+
+| Accounts | Company | Unmet targets | Median changed | Most changed | New proposal | Revision |
+|-:|-|-:|-:|-:|-:|-:|
+| 5,000 | The targets can be met | 0 of 100 | 1 | 19 | 0.04 s | 0.03 s |
+| 5,000 | Too much work | 100 of 100 | 2 | 27 | 2.6 s | 1.3 s |
+| 5,000 | Too much work, in small regions that share people | 81 of 100 | 2 | 84 | 1.1 s | 0.3 s |
+| 50,000 | The targets can be met | 0 of 1,000 | 1 | 8 | 0.9 s | 0.8 s |
+| 50,000 | Too much work | 993 of 1,000 | 2 | 8 | 9.0 s | 6.9 s |
+| 50,000 | Too much work, in small regions that share people | 889 of 1,000 | 42 | 72 | 6.0 s | 4.6 s |
+
+To measure it again, which takes a few minutes:
+
+    stet build
+    DATA=$(mktemp -d) PROGRAM=$PWD/tmp/main PORT=8612 URL=http://127.0.0.1:8612 stet run slow/revisions.stet -- 50000
 
 ## How sure it is
-The numbers are those of the rules in NOTES.md.
+The numbers are those of the rules in NOTES.md. What's proved or checked of a proposal covers a revision too (11).
 
 **Proved of the stored data,** for every route, including any that's added later:
 - Each account has one owner, and after an acceptance that's someone on the roster (1).
@@ -74,11 +106,13 @@ The numbers are those of the rules in NOTES.md.
 - An accepted proposal's `leaving` has each owner who was missing from the roster, once, and nobody else (8).
 - An acceptance makes all of the proposal's moves, and changes nothing else about any account (5).
 - Otherwise an account only changes owner as in an acquisition: it gets a new parent, whose owner takes it, or it keeps its parent and goes along with it (5).
-- A proposal and its moves never change, except that it's accepted. After that it's kept as it is (4, 5, 6).
+- A proposal, its moves and a revision's changes never change, except that it's accepted. After that it's kept as it is (4, 5, 6).
 - A pin is removed with its account.
 
 **Proved of single functions:**
 - The search's answer keeps rules 1 to 3, if the families that it's given are undivided.
+- A revision's changes, as they're worked out and saved, have each account whose proposed owner isn't its earlier owner, once, and no other. Each has the right `owner`, `was` and `now` (9). That's for the earlier proposal that it's given, whose stored moves are proved to be read correctly.
+- If each family has one earlier owner, who is among those that the search is told may have it, and that meets every target, the balancing gives each family to that owner (10). Working out the families' earlier owners, workloads and choices is only tested.
 - The accounts that an upload works out to save are just those that it lists. Each has the parent and the deal date that its row states, and otherwise those that it had (7).
 - Parents are followed to the right top parent, and that only fails on a loop or a missing parent.
 - An accepted proposal has a handover list for everyone on its roster, and for each move's old and new owner. A list has exactly that person's moves (6).
@@ -101,10 +135,12 @@ What's proved of the stored data is checked on each change as well, which covers
 - That valid uploads, proposals and acceptances succeed, and that the replies match what's stored. Generated companies are taken through a whole reshuffle, and judged by the replies alone.
 - That the upload's route tells a field that's left out from a `null`, and saves just what its rows state (7). Generated uploads are compared with a model.
 - That an acquisition moves the account that was named, and is refused for a deal just when it would take that from someone who isn't leaving (3, 5). Generated acquisitions are compared with a model too.
+- That a revision starts from the proposal that was named, and when it's refused. That its changes are in order, with the right reasons and other fields, and that a whole revision changes nothing if it needn't (10). Generated revisions are compared with a model.
+- That giving any one family back to the earlier owner of more of its accounts would break a rule or add to the miss, and how few accounts it changes.
 - Which deals count as near closing, that just a leaver's may move, and following pins and regions.
 - A conflict's cause, `outside_region`, and each workload's `current`, `target` and `tolerance_percent`.
 - Who may call each route, and that no reply tells a representative about an unaccepted proposal or someone else's moves.
-- That data from before leavers were acknowledged still opens, with its proposals, moves and handover lists.
-- Crashes, races, and a reshuffle at the limits on accounts, representatives and pins.
+- That data from before leavers were acknowledged still opens, with its proposals, moves and handover lists, and that a proposal from before revisions can be revised.
+- Crashes, races, and a reshuffle and a revision at the limits on accounts, representatives and pins.
 
 The balancing is a heuristic, and is only tested too. It can make more moves than the fewest possible, or miss a target that could have been met, which it then reports. On small, hard problems that can be solved, a test requires it to meet every target in 95% of them, with at most 15% more moves in all than an exhaustive search.
