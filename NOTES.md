@@ -1,5 +1,8 @@
 # Notes
 
+## Open question
+- How much of a review is a slightly smaller miss worth? A revision should aim first at the targets, but also change only a handful of accounts when some can't be met, and in a large company hundreds of changes can often take a little more off the miss. For now it moves any one family whose move lessens the miss, as far as its effort allows. It only takes a company-wide rearrangement if that adds few changes (5, or twice those that it already needed), or halves the miss of the people whom it affects.
+
 ## Rules that must always hold
 1. Every account has exactly one owner, and after a reshuffle that's someone on the roster.
 2. A corporate family is never divided, and no account is its own subsidiary.
@@ -24,8 +27,10 @@
 - A family in a region that nobody covers stays with its owner, unless it's pinned or the owner is leaving. It's listed in `outside_region`, as is one that a deal holds with someone who no longer covers it. That list needs no acknowledgement.
 - Meeting targets comes before moving few accounts. If they can't all be met, the miss is shared among those who could take the work, in steps of 5% of a target. That can put someone just off their target to relieve someone who is far off theirs, even if it leaves fewer people on target.
 - In a revision, changing few accounts from their earlier owners comes after the targets and before moving few. So withdrawing a pin needn't undo its move, and nothing changes for the targets' sake unless that lessens the miss.
-- An account's earlier owner is whom the revised proposal moves it to, or else its present owner.
-- A proposal can't be revised once it has been accepted, or another has been accepted since it was made.
+- The miss that a revision lessens is the shared one above, so evening out a large miss counts.
+- In a region that nobody covers, a family goes back to its owner once its pin is withdrawn, unless they're leaving. The change's reason is `region`.
+- An account that's removed and uploaded again under the same id has the earlier owner that it had.
+- An acceptance supersedes the proposals that were made before it, even if it moves nothing. A revision is refused if its earlier proposal is accepted, superseded or discarded while it's being worked out.
 - A revision's changes are fixed when it's made, and outlast its acceptance and the discarding of the earlier proposal.
 - The director may accept a proposal despite its warnings, by stating their counts.
 - A proposal is stale, and can't be accepted, once any account, the roster or any pin has changed, or a deal that it would move has come near closing.
