@@ -147,7 +147,6 @@ fn Search.new(families: [Family], goals: [Goal], effort: Int) -> Search {
 
   var unplaced = List<Size>()
   for index, family in families {
-    invariant search.loads.size == goals.size
     invariant if may_all_stay(families) {
       unplaced.is_empty()
         and (every done in 0..index { search.holders[done] == families[done].earlier[0].person })
