@@ -2,19 +2,22 @@
 
 ## Open question
 - How much of a review is a slightly smaller miss worth? A revision should aim first at the targets, but also change only a handful of accounts when some can't be met, and in a large company hundreds of changes can often take a little more off the miss. For now it moves any one family whose move lessens the miss, as far as its effort allows. It only takes a company-wide rearrangement if that adds few changes (5, or twice those that it already needed), or halves the miss of the people whom it affects.
+- What should a transfer do with a corporate family, or with a deal near closing? Its ticket mentions neither, and rules 2 and 3 still hold. For now, transferring any account of a family, even a subsidiary, transfers the whole family, as a pin would. The reply shows only the account that was named. If that would take a deal near closing from someone who isn't leaving, it's refused with 409 `deal_closing`, even though the director asks.
 
 ## Rules that must always hold
 1. Every account has exactly one owner, and after a reshuffle that's someone on the roster.
 2. A corporate family is never divided, and no account is its own subsidiary.
 3. An account with a deal near closing stays with its representative, unless that person is leaving.
 4. Conflicting pins and unmet workload targets are always reported before acceptance.
-5. A stored account's owner changes only when the director accepts a proposal that moves it, or records the acquisition of it or of a company above it. Accepting a proposal makes exactly the moves that it showed, all at once.
+5. A stored account's owner changes only when the director accepts a proposal that moves it, records the acquisition of it or of a company above it, or transfers it or another account of its family. Accepting a proposal makes exactly the moves that it showed, all at once.
 6. Every account that a proposal moves is on the handover lists of both its old and its new representative.
 7. An upload never changes an account's parent or deal date unless that account's row states the field.
 8. No proposal is accepted unless the director states how many people it treats as leaving, and its `leaving` list is exactly the owners who are missing from the roster.
 9. A revision's changes are exactly the accounts whose proposed owner differs from their earlier owner.
 10. If the earlier owners still keep every rule on deals, pins, regions, families and the roster, and meet every target, a revision changes nothing.
 11. Every rule that holds for a proposal holds for a revision.
+12. Only the director can transfer an account, and only to someone on the roster.
+13. A transfer changes nothing but ownership, and a refused one changes nothing at all.
 
 ## Other rules
 - A deal is near closing if it's expected within 30 days of today in UTC, or is overdue.
@@ -43,6 +46,9 @@
 - An acquisition takes effect at once, and makes no handover list. Its reply lists the accounts that were acquired.
 - A deal near closing only blocks an acquisition that would take it from someone who isn't leaving.
 - An account with a deal near closing can't be removed, unless its owner is leaving.
-- A removal or an acquisition needs no acknowledgement of leavers.
+- A transfer takes effect at once, whatever the regions, targets and pins. It rebalances nothing, and makes no proposal or handover list. A later proposal may move the account again.
+- A transfer to the present owner changes nothing and leaves proposals open, and no deal blocks it. They still have to be on the roster.
+- A transfer is refused first for an unknown account, then for the roster, and last for a deal.
+- A removal, an acquisition or a transfer needs no acknowledgement of leavers.
 - Removing an account or a manager removes their pins.
 - The administrator takes no part in a reshuffle, but chooses each user's role and first password, and so has to be trusted with all of it. A role can't be changed: remove the user and add them again.
