@@ -1,7 +1,6 @@
 # Notes
 
 ## Open question
-- How much of a review is a slightly smaller miss worth? A revision should aim first at the targets, but also change only a handful of accounts when some can't be met, and in a large company hundreds of changes can often take a little more off the miss. For now it moves any one family whose move lessens the miss, as far as its effort allows. It only takes a company-wide rearrangement if that adds few changes (5, or twice those that it already needed), or halves the miss of the people whom it affects.
 - What should a transfer do with a corporate family, or with a deal near closing? Its ticket mentions neither, and rules 2 and 3 still hold. For now, transferring any account of a family, even a subsidiary, transfers the whole family, as a pin would. The reply shows only the account that was named. If that would take a deal near closing from someone who isn't leaving, it's refused with 409 `deal_closing`, even though the director asks.
 
 ## Rules that must always hold

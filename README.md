@@ -67,6 +67,8 @@ There can be 50,000 accounts, 1,000 representatives, 50,000 pins and 100 unaccep
 ## Revising a proposal
 A revision is made from today's accounts, roster and pins, and leaves the earlier proposal as it was. An account's *earlier owner* is whom that proposal moves it to, or else its present owner. A revision aims first at the targets, then at changing few accounts from their earlier owners, and last at few moves. It also shows `revises` and `changed_accounts`, and is otherwise like any proposal, with moves from the present owners.
 
+When some targets can't be met, **a revision may keep a somewhat larger miss than a new proposal would, rather than rearrange the company.** It moves any one family whose move lessens the miss, as far as its effort allows. But it only takes a company-wide rearrangement if that adds few changes (5, or twice those that it already needed), or halves the miss of the people whom it affects.
+
 Its changes are in order of account id. Each has `account`, `name`, `workload`, `family` (the top parent), `owner` (the present one), `was` (the earlier owner), `now`, and the first `reason` that applies:
 
 | `reason` | Meaning |
