@@ -282,3 +282,22 @@ pub fn acquire(take book: Book, id: Id, parent: Id, must_stay: fn(Account) -> Bo
   acquired[id].parent = parent
   acquired
 }
+
+// Returns the accounts to save when the account `id` is transferred to `owner`. A family is never
+// divided, so that's all of its family. `must_stay` says if a deal holds an account.
+pub fn transfer(book: Book, id: Id, owner: Id, must_stay: fn(Account) -> Bool) -> Book {
+  require book.has(id)
+
+  tops = top_parents(book)
+  var family = Book()
+  for member, account in book {
+    if tops[member] != tops[id] { continue }
+    if account.owner != owner and must_stay(account) {
+      fail Refusal { reason: :deal_closing, account: member }
+    }
+
+    family[member] = Account { ..account, owner }
+  }
+
+  family
+}

@@ -86,3 +86,16 @@ test "an acquired account takes its subsidiaries to its new parent's owner" {
 
   expect acquire(book, "leaf", "top", has_deal).size == 1  // It keeps its owner.
 }
+
+test "a transfer of any account takes just its family, unless a deal holds one of them" {
+  var book = acme()
+  book["other"] = Account { ..book["top"], deal_closes: date("2027-03-01") }
+  id: Id = each("top", "mid", "leaf")
+  expect transfer(book, id, "bo", has_deal)
+    == Map.of_pairs(acme().map((member, account) => (member, Account { ..account, owner: "bo" })))
+
+  holder: Text = each("top", "mid", "leaf")
+  book[holder].deal_closes = date("2027-03-01")
+  expect transfer(book, id, "bo", has_deal) fails Refusal { reason: :deal_closing, .. }
+  expect transfer(book, id, "ann", has_deal).all((member, account) => account == book[member])
+}
