@@ -306,6 +306,23 @@ fn State.has_moved_just_acquired(self, before: State) -> Bool {
   })
 }
 
+// Whether nothing has changed but accounts' owners, each to someone on the roster.
+fn State.has_just_transferred(self, before: State) -> Bool {
+  State { users, accounts, representatives, pins, proposals, moves, revision: _ } = self
+  just_owners = accounts.all_changes(before.accounts, (_, was, now) => match (was, now) {
+    (some(earlier), some(account)) =>
+      account == Account { ..earlier, owner: account.owner } and representatives.has(account.owner)
+    else => false
+  })
+
+  just_owners
+    and users.all_changes(before.users, (_, _, _) => false)
+    and representatives.all_changes(before.representatives, (_, _, _) => false)
+    and pins.all_changes(before.pins, (_, _, _) => false)
+    and proposals.all_changes(before.proposals, (_, _, _) => false)
+    and moves.all_changes(before.moves, (_, _, _) => false)
+}
+
 // Whether each account that the proposal moves was as it showed, and has only got its new owner,
 // and no other account was added, edited or removed.
 fn State.has_made_just_moves(self, before: State, proposal: Str) -> Bool {
@@ -403,8 +420,10 @@ pub State is saved_state.Stored {
     // The rule on acceptances, below, allows just the proposal's moves.
     accepts_none = proposals.all_changes(before.proposals, (_, _, now) => now?.accepted is none)
     kept_owners = tx.keeps_rule(
-      "an owner only changes by an acceptance or an acquisition",
-      not accepts_none or after.has_moved_just_acquired(before),
+      "an owner only changes by an acceptance, an acquisition or a transfer",
+      not accepts_none
+        or after.has_moved_just_acquired(before)
+        or after.has_just_transferred(before),
     )
 
     proved require kept_owners

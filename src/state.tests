@@ -129,8 +129,11 @@ test "only the director changes owners" {
   expect broken_by(user, company(), state => state.accounts.remove("sub")) == rule
 }
 
-test "an owner only changes by an acceptance or an acquisition" {
-  rule = "an owner only changes by an acceptance or an acquisition"
+const three_ways = "an owner only changes by an acceptance, an acquisition or a transfer"
+
+// There's no roster here, so none of these is a transfer.
+test "an owner only changes by an acceptance, an acquisition or a transfer" {
+  rule = three_ways
   var before = company_with_buyer()
   before.accounts.insert("other", account("ann"))
   expect broken_by("director", before, state => sell_to_bo(edit state)) == ""
@@ -157,6 +160,56 @@ fn enroll(edit state: State, id: Str, target: Int = 3) {
     target,
     tolerance_percent: 50,
   })
+}
+
+test "a transfer is the director's, of a whole family, and to someone on the roster" {
+  var before = company()
+  enroll(edit before, "bo")
+  expect broken_by("director", before, state => give(edit state, ["top", "sub"], "bo")) == ""
+  expect broken_by("director", before, state => give(edit state, ["top", "sub"], "cy"))
+    == three_ways
+  expect broken_by("director", before, state => give(edit state, [each("top", "sub")], "bo"))
+    == "a corporate family is never divided"
+  for user in ["analyst", "manager", "representative", "admin", ""] {
+    expect broken_by(user, before, state => give(edit state, ["top", "sub"], "bo"))
+      == "only the director changes owners"
+  }
+
+  enroll(edit before, "ann")
+  _ = before.accounts.update("sub", sub => { sub.deal_closes = time.date(Moment.epoch()) })
+  expect broken_by("director", before, state => give(edit state, ["top", "sub"], "bo"))
+    == "a deal near closing stays with its representative"
+}
+
+type Besides =
+  | field
+  | parent
+  | other_field
+  | new_account
+  | removal
+  | roster
+  | pin
+  | proposal
+  | moves
+
+test "a transfer changes nothing but owners" {
+  var before = company_with_proposal()
+  before.pins.put(("sub", "manager"), "bo")
+  besides = each(Besides.all)
+  expect broken_by("director", before, state => {
+    give(edit state, ["top", "sub"], "bo")
+    match besides {
+      :field => _ = state.accounts.update("top", top => { top.workload = 2 })
+      :parent => _ = state.accounts.update("sub", sub => { sub.parent = none })
+      :other_field => _ = state.accounts.update("solo", solo => { solo.name = "Renamed" })
+      :new_account => state.accounts.insert("new", account("bo"))
+      :removal => state.accounts.remove("solo")
+      :roster => enroll(edit state, "cy")
+      :pin => state.pins.remove(("sub", "manager"))
+      :proposal => state.proposals.remove("p")
+      :moves => state.moves.put("p", [])
+    }
+  }) == three_ways
 }
 
 test "a deal near closing stays with its representative, unless they're leaving" {
