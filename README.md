@@ -45,6 +45,7 @@ A *planner* is an analyst, a manager or a director. Errors look like `{"error": 
 | `POST /accounts` | analyst | Adds or updates the listed accounts, all or none. `owner` is only needed for a new one, and can't be changed here |
 | `GET /accounts`, `GET /accounts/:id` | planner | The list takes `owner`, `limit`, and a page's `next` as `from`. A `from` that isn't a page's `next` gives the first page, and not an error |
 | `PUT /accounts/:id/parent` | director | Records an acquisition by `parent`, whose owner takes the account and its subsidiaries, unless that would take a deal near closing from someone who isn't leaving |
+| `PUT /accounts/:id/owner` | director | Transfers the account at once to `owner`, **along with the rest of its family**, and replies with the account. It gets 409 `not_on_roster`, or `deal_closing` if that would take a deal near closing from someone who isn't leaving. Regions, targets and pins don't limit it |
 | `DELETE /accounts/:id` | director | Removes an account that has no subsidiaries, and isn't held by a deal near closing |
 | `PUT /roster` | analyst | Replaces the roster. A target is met within its `tolerance_percent`, which is 10 by default |
 | `GET /roster`, `GET /pins` | planner | |

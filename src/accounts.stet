@@ -6,6 +6,7 @@ import server/http { Request, Response }
 import server/verbs { Verbs }
 import ./access { Analyst, Director, Planner }
 import ./book { Account, Id, Refusal, Row }
+import ./staging { not_on_roster }
 import ./state { database }
 
 pub fn add_routes(edit router: http.Router<Text>) {
@@ -15,6 +16,7 @@ pub fn add_routes(edit router: http.Router<Text>) {
   router.with(http.Options { max_body: 32 << 20, cpu: 10s }, group => {
     group.write("POST /accounts", upload)
     group.write("PUT /accounts/:id/parent", acquire)
+    group.write("PUT /accounts/:id/owner", transfer)
   })
 }
 
@@ -99,6 +101,27 @@ fn acquire(director: Director, request: Request, id: Id, sent: Acquisition) -> R
     http.json_of(200, Acquired {
       accounts: acquired.map((member, account) => view(member, account)),
     })
+  })
+}
+
+data Transfer is Json { owner: Id }
+
+fn transfer(director: Director, request: Request, id: Id, sent: Transfer) -> Response {
+  database.write(request, director.by, (state, tx) => {
+    if not state.accounts.has(id) { fail error.not_found() }
+    if not state.representatives.has(sent.owner) { fail not_on_roster() }
+    today = time.date(tx.now)
+    family = book.transfer(
+      state.book(),
+      id,
+      sent.owner,
+      one => state.must_stay(one, today),
+    ) catch e {
+      return refuse(e)
+    }
+
+    state.save_accounts(family)
+    http.json_of(200, view(id, family[id]))
   })
 }
 

@@ -65,6 +65,10 @@ fn replace_roster(analyst: Analyst, request: Request, sent: WholeRoster) -> Resp
   })
 }
 
+pub fn not_on_roster() -> error.Error {
+  error.conflict("that representative isn't on the roster", code: "not_on_roster")
+}
+
 data PinList is Json { pins: List<Pin> }
 
 fn list_pins(_: Planner, request: Request) -> PinList {
@@ -77,10 +81,7 @@ data NewPin is Json { representative: Id }
 fn pin(manager: Manager, request: Request, id: Id, new: NewPin) -> Response {
   database.write(request, manager.by, (state, tx) => {
     if not state.accounts.has(id) { fail error.not_found() }
-    if not state.representatives.has(new.representative) {
-      fail error.conflict("that representative isn't on the roster", code: "not_on_roster")
-    }
-
+    if not state.representatives.has(new.representative) { fail not_on_roster() }
     state.pins.put((id, tx.user_id), new.representative)
     http.empty(204)
   })
