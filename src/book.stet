@@ -288,9 +288,51 @@ pub fn acquire(take book: Book, id: Id, parent: Id, must_stay: fn(Account) -> Bo
 pub fn transfer(book: Book, id: Id, owner: Id, must_stay: fn(Account) -> Bool) -> Book {
   require book.has(id)
 
+  // It returns just the account's family, each with that owner and otherwise as it was.
+  claim if succeeds {
+    result.has(id)
+      and every member, _ in book { result.has(member) == are_related(book, member, id) }
+  }
+
+  claim if succeeds {
+    every member, account in result {
+      book.get(member) is some(was) and account == Account { ..was, owner }
+    }
+  }
+
+  claim if succeeds and is_undivided(book) { leaves_undivided(book, result) }
+
+  // It's refused just when it would take an account that has to stay.
+  claim if all_have_tops(book) {
+    fails == any member, account in book {
+      are_related(book, member, id) and account.owner != owner and must_stay(account)
+    }
+  }
+
+  claim if succeeds {
+    every member, _ in result {
+      book.get(member) is some(was) and (was.owner == owner or not must_stay(was))
+    }
+  }
+
   tops = top_parents(book)
+  prove every member, _ in book { are_related(book, member, id) == (tops[member] == tops[id]) } by {
+    related_by_tops(book, tops, member, id)
+  }
+
   var family = Book()
   for member, account in book {
+    invariant every done, _ in book {
+      _rest.has(done) or family.has(done) == (tops[done] == tops[id])
+    }
+
+    invariant every done, moved in family {
+      tops.get(done) == tops.get(id)
+        and book.get(done) is some(was)
+        and moved == Account { ..was, owner }
+        and (was.owner == owner or not must_stay(was))
+    }
+
     if tops[member] != tops[id] { continue }
     if account.owner != owner and must_stay(account) {
       fail Refusal { reason: :deal_closing, account: member }
