@@ -47,6 +47,7 @@
 - An account with a deal near closing can't be removed, unless its owner is leaving.
 - A transfer takes effect at once, whatever the regions, targets and pins. It rebalances nothing, and makes no proposal or handover list. A later proposal may move the account again.
 - A transfer to the present owner changes nothing and leaves proposals open, and no deal blocks it. They still have to be on the roster.
+- A transfer doesn't override a proposal's move in a later revision. If that proposal moves the account, whom it goes to is still its earlier owner, so a revision may move it there without listing a change.
 - A transfer is refused first for an unknown account, then for the roster, and last for a deal.
 - A removal, an acquisition or a transfer needs no acknowledgement of leavers.
 - Removing an account or a manager removes their pins.

@@ -1021,6 +1021,17 @@ test "a transfer leaves a proposal stale but revisable, unless it names the pres
   })
 }
 
+test "a revision may keep its proposal's move of an account that has since been transferred" {
+  with_server(() => {
+    team = set_up_transfers()
+    path = team.propose()
+    expect team.transfer("acme", "di").status() == 200
+    revised = team.revise(path)
+    expect team.moves_of(revised) == [ShownMove { account: "acme", from: "di", to: "bo" }]
+    expect team.changes_of(revised) == []
+  })
+}
+
 test "a pin neither blocks a transfer nor is cleared by it" {
   with_server(() => {
     team = set_up_transfers()
