@@ -1,6 +1,6 @@
 # Sales Territory Reshuffle
 
-An HTTP service that stages the yearly reassignment of customer accounts. An analyst uploads the accounts and the new roster, and the service proposes owners that meet the workload targets with few moves. Managers pin accounts, and either revise the proposal or start afresh. The director accepts a proposal, which changes the owners and gives every representative a handover list.
+An HTTP service that stages the yearly reassignment of customer accounts. An analyst uploads the accounts and the new roster, and the service proposes owners that meet the workload targets with few moves. Managers pin accounts, and either revise the proposal or start afresh. The director accepts a proposal, which changes the owners and gives every representative a handover list. Between reshuffles, the director can transfer an account in one step.
 
 ## Running it
 
@@ -63,7 +63,7 @@ A *planner* is an analyst, a manager or a director. Errors look like `{"error": 
 
 In an upload, leaving out an account's `parent` or `deal_closes` keeps what's stored, which for a new account is none. `null` clears it, and a value replaces it. So **to record that a deal was won or lost, send `"deal_closes": null`.**
 
-There can be 50,000 accounts, 1,000 representatives, 50,000 pins and 100 unaccepted proposals. A proposal for 5,000 accounts takes under a second, or up to about 15 seconds if the targets can't be met. At those limits it takes up to about 25 seconds, and may use 1 GiB of memory. Saved proposals are kept in memory too, where 100 that each move 50,000 accounts take 2.5 GB or more. A revision's changes add to that.
+There can be 50,000 accounts, 1,000 representatives, 50,000 pins and 100 unaccepted proposals. A proposal for 5,000 accounts takes under a second, or up to about 15 seconds if the targets can't be met. At those limits it takes up to about 25 seconds, and may use 1 GiB of memory. Saved proposals are kept in memory too, where 100 that each move 50,000 accounts take 2.5 GB or more. A revision's changes add to that. Among 50,000 accounts, a transfer takes about 0.04 seconds, or 0.6 if they're all one family.
 
 ## Revising a proposal
 A revision is made from today's accounts, roster and pins, and leaves the earlier proposal as it was. An account's *earlier owner* is whom that proposal moves it to, or else its present owner. A revision aims first at the targets, then at changing few accounts from their earlier owners, and last at few moves. It also shows `revises` and `changed_accounts`, and is otherwise like any proposal, with moves from the present owners.
@@ -108,7 +108,7 @@ The numbers are those of the rules in NOTES.md. What's proved or checked of a pr
 - A proposal is only accepted while the accounts, roster and pins are those that it was made from, and only with the right counts of pin conflicts, unmet targets and leavers (4, 8).
 - An accepted proposal's `leaving` has each owner who was missing from the roster, once, and nobody else (8).
 - An acceptance makes all of the proposal's moves, and changes nothing else about any account (5).
-- Otherwise an account only changes owner as in an acquisition: it gets a new parent, whose owner takes it, or it keeps its parent and goes along with it (5).
+- Otherwise an account only changes owner as in an acquisition or a transfer (5). In an acquisition, it gets a new parent, whose owner takes it, or it keeps its parent and goes along with it. In a transfer, each new owner is on the roster, and nothing else changes about any account, user, pin or proposal, or the roster, except that proposals go stale (12, 13).
 - A proposal, its moves and a revision's changes never change, except that it's accepted. After that it's kept as it is (4, 5, 6).
 - A pin is removed with its account.
 
@@ -117,6 +117,7 @@ The numbers are those of the rules in NOTES.md. What's proved or checked of a pr
 - A revision's changes, as they're worked out and saved, have each account whose proposed owner isn't its earlier owner, once, and no other. Each has the right `owner`, `was` and `now` (9). That's for the earlier proposal that it's given, whose stored moves are proved to be read correctly.
 - If each family has one earlier owner, who is among those that the search is told may have it, and that meets every target, the balancing gives each family to that owner (10). Working out the families' earlier owners, workloads and choices is only tested.
 - The accounts that an upload works out to save are just those that it lists. Each has the parent and the deal date that its row states, and otherwise those that it had (7).
+- The accounts that a transfer works out to save are just the named account's family, each with the new owner and otherwise as it was (2, 13). If every account has a top parent, that's refused just when it would take an account that has to stay (3).
 - Parents are followed to the right top parent, and that only fails on a loop or a missing parent.
 - An accepted proposal has a handover list for everyone on its roster, and for each move's old and new owner. A list has exactly that person's moves (6).
 - The lists that are built for a representative have only their own moves, from accepted proposals.
@@ -129,7 +130,7 @@ The numbers are those of the rules in NOTES.md. What's proved or checked of a pr
 
 **Checked at run time.** No change is saved, by any route, if it:
 - makes a loop of parents (2)
-- changes an owner or accepts a proposal without the director (5), or changes users, the roster or pins without the right role
+- changes an owner or accepts a proposal without the director (5, 12), or changes users, the roster or pins without the right role
 - leaves a removed manager's pins behind, or goes over a limit.
 
 What's proved of the stored data is checked on each change as well, which covers older data as it's changed. A report is the exception: it's checked at acceptance, and only for its workloads, its unmet targets, its leavers and the pins that weren't followed. Each answer of the search is also checked against rules 1 to 3.
@@ -138,12 +139,13 @@ What's proved of the stored data is checked on each change as well, which covers
 - That valid uploads, proposals and acceptances succeed, and that the replies match what's stored. Generated companies are taken through a whole reshuffle, and judged by the replies alone.
 - That the upload's route tells a field that's left out from a `null`, and saves just what its rows state (7). Generated uploads are compared with a model.
 - That an acquisition moves the account that was named, and is refused for a deal just when it would take that from someone who isn't leaving (3, 5). Generated acquisitions are compared with a model too.
+- That a transfer's route saves that family for the owner who was named, and when it's refused. That a refused transfer, or one to the present owner, changes nothing (13). Generated transfers are compared with a model.
 - That a revision starts from the proposal that was named, and when it's refused. That its changes are in order, with the right reasons and other fields, and that a whole revision changes nothing if it needn't (10). Generated revisions are compared with a model.
 - That giving any one family back to the earlier owner of more of its accounts would break a rule or add to the miss, and how few accounts it changes.
 - Which deals count as near closing, that just a leaver's may move, and following pins and regions.
 - A conflict's cause, `outside_region`, and each workload's `current`, `target` and `tolerance_percent`.
 - Who may call each route, and that no reply tells a representative about an unaccepted proposal or someone else's moves.
 - That data from before leavers were acknowledged still opens, with its proposals, moves and handover lists, and that a proposal from before revisions can be revised.
-- Crashes, races, and a reshuffle and a revision at the limits on accounts, representatives and pins.
+- Crashes, races, a reshuffle and a revision at the limits on accounts, representatives and pins, and a transfer of the largest family.
 
 The balancing is a heuristic, and is only tested too. It can make more moves than the fewest possible, or miss a target that could have been met, which it then reports. On small, hard problems that can be solved, a test requires it to meet every target in 95% of them, with at most 15% more moves in all than an exhaustive search.
