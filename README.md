@@ -104,29 +104,36 @@ The numbers are those of the rules in NOTES.md. What's proved or checked of a pr
 - Each account has one owner, and after an acceptance that's someone on the roster (1).
 - Each account's parent exists and has the same owner, so no family is divided (2).
 - An account with a deal near closing isn't removed and doesn't change owner, unless the owner is missing from the roster (3).
-- A proposal's report describes its own moves. It has just the pins that they don't follow or that disagree with another on the family, the workload that they leave each person on the roster with, and just the targets that those miss (4).
-- A proposal is only accepted while the accounts, roster and pins are those that it was made from, and only with the right counts of pin conflicts, unmet targets and leavers (4, 8).
+- A proposal reports the workload that its moves would leave each person on the roster with, and exactly the targets that those would miss (4).
+- It reports exactly the pins that it doesn't follow, or that disagree with another pin on the same family (4).
+- A proposal is only accepted while the accounts, roster and pins are those that it was made from.
+- An acceptance records the right counts of pin conflicts, unmet targets and leavers (4, 8). That the director has to state them is only tested.
 - An accepted proposal's `leaving` has each owner who was missing from the roster, once, and nobody else (8).
 - An acceptance makes all of the proposal's moves, and changes nothing else about any account (5).
-- Otherwise an account only changes owner as in an acquisition or a transfer (5). In an acquisition, it gets a new parent, whose owner takes it, or it keeps its parent and goes along with it. In a transfer, each new owner is on the roster, and nothing else changes about any account, user, pin or proposal, or the roster, except that proposals go stale (12, 13).
+- Outside an acceptance, owners change in just two ways (5):
+  - As in an acquisition: an account gets a new parent and goes to that parent's owner, and its subsidiaries go with it.
+  - As in a transfer: accounts go to people on the roster, and nothing else changes, except that proposals go stale (12, 13).
+
+  This doesn't limit which families move, or how many. That a route moves only what the director named is only tested.
 - A proposal, its moves and a revision's changes never change, except that it's accepted. After that it's kept as it is (4, 5, 6).
 - A pin is removed with its account.
 
-**Proved of single functions:**
-- The search's answer keeps rules 1 to 3, if the families that it's given are undivided.
-- A revision's changes, as they're worked out and saved, have each account whose proposed owner isn't its earlier owner, once, and no other. Each has the right `owner`, `was` and `now` (9). That's for the earlier proposal that it's given, whose stored moves are proved to be read correctly.
-- If each family has one earlier owner, who is among those that the search is told may have it, and that meets every target, the balancing gives each family to that owner (10). Working out the families' earlier owners, workloads and choices is only tested.
-- The accounts that an upload works out to save are just those that it lists. Each has the parent and the deal date that its row states, and otherwise those that it had (7).
-- The accounts that a transfer works out to save are just the named account's family, each with the new owner and otherwise as it was (2, 13). If every account has a top parent, that's refused just when it would take an account that has to stay (3).
+**Proved of single functions,** when they're given families that are undivided and have no loops:
+- The search gives every account to someone on the roster, and keeps families together. It only moves a deal near closing if its owner is leaving (1 to 3).
+- A revision's changes list exactly the accounts whose proposed owner isn't their earlier owner, once each, with the right `owner`, `was` and `now` (9). That it's compared with the proposal that was named is only tested.
+- If every family may stay with its one earlier owner, and that meets every target, the balancing leaves them all there (10). Working out each family's earlier owner and workload, and who may have it, is only tested.
+- The accounts to save for an upload are just those that it lists. Each keeps its parent and its deal date, unless its row states another or clears it (7).
+- The accounts to save for a transfer are just the named account's family, with only the owner changed (2, 13). A transfer is refused for a deal exactly when it would take an account that has to stay (3).
 - Parents are followed to the right top parent, and that only fails on a loop or a missing parent.
 - An accepted proposal has a handover list for everyone on its roster, and for each move's old and new owner. A list has exactly that person's moves (6).
-- The lists that are built for a representative have only their own moves, from accepted proposals.
+- A representative's own lists have exactly their moves, and come only from accepted proposals. That they get one for each reshuffle that they were part of isn't proved.
 
 **Where the proofs stop:**
 - They start from an empty store, and take the store library's word for what it does. So they don't cover data that an earlier version saved.
 - They're about calls that return, and don't show that a request succeeds or that nothing panics.
 - They end before a reply is written, and don't say that a route saves what was sent to it or passes on the right caller.
-- They take from the code which deals are near closing and whose may move, and from the stored data each deal's date. An analyst's upload can change or clear that date by stating it, as it can an account's parent.
+- They rely on the code's own tests of whether a deal is near closing and whether its owner is leaving, which aren't proved.
+- They trust what an analyst uploads. An upload can change or clear a deal's date or an account's parent. Leaving someone off the roster, even by a misspelling, frees their deals, and only an acceptance asks the director to confirm that.
 
 **Checked at run time.** No change is saved, by any route, if it:
 - makes a loop of parents (2)
