@@ -1021,14 +1021,52 @@ test "a transfer leaves a proposal stale but revisable, unless it names the pres
   })
 }
 
-test "a revision may keep its proposal's move of an account that has since been transferred" {
+// Here Di covers the same region as the others. Returns the path of a proposal too.
+fn propose_acme_to_bo() -> (Team, Text) {
+  team = set_up_three_accounts()
+  team.set_targets([("ann", 30), ("bo", 30), ("di", 0)])
+  path = team.propose()
+  expect team.moves_in_short(path) == "acme to bo"
+  (team, path)
+}
+
+test "a revision that undoes a transfer lists that, and a revision of it doesn't again" {
   with_server(() => {
-    team = set_up_transfers()
-    path = team.propose()
+    (team, path) = propose_acme_to_bo()
+    expect team.transfer("acme", "di").status() == 200
+    kill()
+    start([])
+
+    first = team.revise(path)
+    expect team.moves_of(first) == [ShownMove { account: "acme", from: "di", to: "bo" }]
+    expect team.changes_in_short(first) == ["acme di bo balance"]
+
+    second = team.revise(first)
+    expect team.moves_of(second) == team.moves_of(first) and team.changes_in_short(second) == []
+  })
+}
+
+test "a transfer that moves an account, even back again, makes its owner its earlier owner" {
+  with_server(() => {
+    (team, path) = propose_acme_to_bo()
+    expect team.transfer("acme", "ann").status() == 200
+    expect team.changes_in_short(team.revise(path)) == []
+
+    for owner in ["di", "ann"] { expect team.transfer("acme", owner).status() == 200 }
+    expect team.changes_in_short(team.revise(path)) == ["acme ann bo balance"]
+
+    lenient = """
+      \{"representatives": [
+        \{"id": "ann", "name": "Ann", "regions": ["w"], "target": 30},
+        \{"id": "bo", "name": "Bo", "regions": ["w"], "target": 30, "tolerance_percent": 100},
+        \{"id": "di", "name": "Di", "regions": ["w"], "target": 20, "tolerance_percent": 100}
+      ]}
+      """
+    expect team.analyst.put("/roster", lenient).status() == 204
     expect team.transfer("acme", "di").status() == 200
     revised = team.revise(path)
-    expect team.moves_of(revised) == [ShownMove { account: "acme", from: "di", to: "bo" }]
-    expect team.changes_of(revised) == []
+    expect team.moves_of(revised) == [] and team.changes_in_short(revised) == []
+    expect team.director.get(revised).int_at("unmet_targets.size") == 0
   })
 }
 
