@@ -1164,6 +1164,25 @@ test "a transfer that races with the acceptance of an earlier proposal is never 
   })
 }
 
+test "transfers that race with a revision are never undone unawares, by it or by a revision of it" {
+  with_server(() => {
+    (team, path) = propose_acme_to_bo()
+    owners = each<List<Text>>(["di"], ["di", "ann"])
+    replies = simulate(only: [], () => tasks.map_index(2, i => {
+      if i == 0 { [team.try_revising(path)] } else { owners.map(to => team.transfer("acme", to)) }
+    }))
+
+    expect replies[1].all(reply => reply.status() == 200)
+    first = "/proposals/{replies[0][0].text_at("id")}"
+    listed = ["acme {team.owner_of("acme")} bo balance"]
+    if team.status_of(first) == "open" {
+      expect team.changes_in_short(first) == listed
+    } else {
+      expect team.changes_in_short(team.revise(first)) == listed
+    }
+  })
+}
+
 test "two transfers and an acquisition at the same time leave a family together" {
   with_server(() => {
     team = set_up()
@@ -1512,6 +1531,94 @@ test "any uploads change just what their rows state, or are refused whole" (uplo
       if is_valid { model = edited }
       expect team.stored() == model
     }
+  })
+}
+
+// ---- Generated histories
+// These take the company of the transfers, above, through steps in any order. A step may be
+// refused.
+
+type Client = acme | bolt | cog
+
+// A number chooses among the proposals so far.
+type Step =
+  | propose
+  | revise(Small)
+  | transfer(Client, Who)
+  | acquire(Client, Client)
+  | pin(Client, Who)
+  | unpin(Client)
+  | upload_again(Client, Who)
+  | restart
+
+type Steps = List<Step> where it.size <= 16
+
+// A proposal, and what has happened since it was made.
+data Made { path: Text, transferred: Set<Text> = Set() }
+
+type History { team: Team, made: List<Made> }
+
+fn History.new() -> History {
+  (team, path) = propose_acme_to_bo()
+  History { team, made: [Made { path }] }
+}
+
+fn History.follow(edit self, step: Step) {
+  match step {
+    :propose => @made.push(Made { path: @team.propose() })
+    :revise(number) => @revise(number % @made.size)
+    :transfer(account, who) => @transfer(account.name, who.name)
+    :acquire(account, parent) => _ = @team.acquire(account.name, parent.name)
+    :pin(account, who) => _ = pin(@team.manager, account.name, who.name)
+    :unpin(account) => _ = @team.manager.delete("/accounts/{account.name}/pin")
+    :upload_again(account, who) => {
+      _ = @team.director.delete("/accounts/{account.name}")
+      _ = @team.send_rows([row(account.name, 20, ["\"owner\":\"{who.name}\""])])
+    }
+    :restart => {
+      kill()
+      start([])
+    }
+  }
+}
+
+fn History.transfer(edit self, id: Str, owner: Str) {
+  before = @team.stored()
+  _ = @team.transfer(id, owner)
+  for member, account in @team.stored() {
+    if account.owner == before[member].owner { continue }
+    for edit made in @made { made.transferred.add(member) }
+  }
+}
+
+fn History.revise(edit self, index: Int) {
+  earlier = @made[index]
+  path = @team.revise(earlier.path)
+  (moves, changes) = (@team.moves_of(path), @team.changes_of(path))
+  for move in moves.filter(one => earlier.transferred.has(one.account)) {
+    expect changes.any(one => (one.account, one.was, one.now) == (move.account, move.from, move.to))
+  }
+
+  var reviewed = Map.of(@team.moves_of(earlier.path), move => (move.account, move.to))
+  reviewed.retain((id, _) => not earlier.transferred.has(id))
+  expected = @team.stored().filter_map((id, account) => {
+    was = reviewed.get(id) else account.owner
+    now = moves.first_where(move => move.account == id)?.to else account.owner
+    if was == now { none } else { "{id} {was} {now}" }
+  })
+
+  expect changes.map(one => "{one.account} {one.was} {one.now}") == expected
+  @made.push(Made { path })
+}
+
+test "after any history, a revision lists just its changes, and so any move of what was transferred" (
+  steps: Steps,
+) {
+  set_time_limit(5m)
+  with_server(() => {
+    var history = History()
+    for step in steps { history.follow(step) }
+    for index in 0..history.made.size { history.revise(index) }
   })
 }
 
