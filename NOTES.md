@@ -1,8 +1,5 @@
 # Notes
 
-## Open question
-- What should a transfer do with a corporate family, or with a deal near closing? Its ticket mentions neither, and rules 2 and 3 still hold. For now, transferring any account of a family, even a subsidiary, transfers the whole family, as a pin would. The reply shows only the account that was named. If that would take a deal near closing from someone who isn't leaving, it's refused with 409 `deal_closing`, even though the director asks.
-
 ## Rules that must always hold
 1. Every account has exactly one owner, and after a reshuffle that's someone on the roster.
 2. A corporate family is never divided, and no account is its own subsidiary.
@@ -17,6 +14,7 @@
 11. Every rule that holds for a proposal holds for a revision.
 12. Only the director can transfer an account, and only to someone on the roster.
 13. A transfer changes nothing but ownership, and a refused one changes nothing at all.
+14. If an account was transferred after a proposal was made, no revision of that proposal moves it without listing the change.
 
 ## Other rules
 - A deal is near closing if it's expected within 30 days of today in UTC, or is overdue.
@@ -31,7 +29,7 @@
 - In a revision, changing few accounts from their earlier owners comes after the targets and before moving few. So withdrawing a pin needn't undo its move, and nothing changes for the targets' sake unless that lessens the miss.
 - The miss that a revision lessens is the shared one above, so evening out a large miss counts.
 - In a region that nobody covers, a family goes back to its owner once its pin is withdrawn, unless they're leaving. The change's reason is `region`.
-- An account that's removed and uploaded again under the same id has the earlier owner that it had.
+- A proposal's move of an account still counts in a revision if the account is removed and uploaded again under the same id.
 - An acceptance supersedes the proposals that were made before it, even if it moves nothing. A revision is refused if its earlier proposal is accepted, superseded or discarded while it's being worked out.
 - A revision's changes are fixed when it's made, and outlast its acceptance and the discarding of the earlier proposal.
 - The director may accept a proposal despite its warnings, by stating their counts.
@@ -47,7 +45,8 @@
 - An account with a deal near closing can't be removed, unless its owner is leaving.
 - A transfer takes effect at once, whatever the regions, targets and pins. It rebalances nothing, and makes no proposal or handover list. A later proposal may move the account again.
 - A transfer to the present owner changes nothing and leaves proposals open, and no deal blocks it. They still have to be on the roster.
-- A transfer doesn't override a proposal's move in a later revision. If that proposal moves the account, whom it goes to is still its earlier owner, so a revision may move it there without listing a change.
+- A transfer takes the whole family, and its reply shows only the account that was named. A deal near closing refuses it, even though the director asks.
+- Each account that a transfer moves counts as transferred, even if another transfer brings it back, or it's removed and uploaded again. A transfer that was saved before they were recorded doesn't count, and nor does an acquisition.
 - A transfer is refused first for an unknown account, then for the roster, and last for a deal.
 - A removal, an acquisition or a transfer needs no acknowledgement of leavers.
 - Removing an account or a manager removes their pins.

@@ -66,7 +66,7 @@ In an upload, leaving out an account's `parent` or `deal_closes` keeps what's st
 There can be 50,000 accounts, 1,000 representatives, 50,000 pins and 100 unaccepted proposals. A proposal for 5,000 accounts takes under a second, or up to about 15 seconds if the targets can't be met. At those limits it takes up to about 25 seconds, and may use 1 GiB of memory. Saved proposals are kept in memory too, where 100 that each move 50,000 accounts take 2.5 GB or more. A revision's changes add to that. Among 50,000 accounts, a transfer takes about 0.04 seconds, or 0.6 if they're all one family.
 
 ## Revising a proposal
-A revision is made from today's accounts, roster and pins, and leaves the earlier proposal as it was. An account's *earlier owner* is whom that proposal moves it to, or else its present owner. A revision aims first at the targets, then at changing few accounts from their earlier owners, and last at few moves. It also shows `revises` and `changed_accounts`, and is otherwise like any proposal, with moves from the present owners.
+A revision is made from today's accounts, roster and pins, and leaves the earlier proposal as it was. An account's *earlier owner* is whom that proposal moves it to, or else its present owner. If a transfer has moved it since that proposal was made, it's always its present owner, so a revision that undoes a transfer lists that. A revision aims first at the targets, then at changing few accounts from their earlier owners, and last at few moves. It also shows `revises` and `changed_accounts`, and is otherwise like any proposal, with moves from the present owners.
 
 When some targets can't be met, **a revision may keep a somewhat larger miss than a new proposal would, rather than rearrange the company.** It moves any one family whose move lessens the miss, as far as its effort allows. But it only takes a company-wide rearrangement if that adds few changes (5, or twice those that it already needed), or halves the miss of the people whom it affects.
 

@@ -11,8 +11,8 @@ pub data Inputs { book: Book, roster: Roster, pins: List<Pin>, today: time.Date 
 // The proposed owner of each account.
 pub type Owners = Map<Text, Id>
 
-// The proposal that's being revised, and whom it moves each account to. It may move some that have
-// since been removed.
+// The proposal that's being revised, and whom it moves each account to, leaving out those that have
+// since been transferred. It may move some that have since been removed.
 pub data Earlier { proposal: Text, moved_to: Map<Text, Id> }
 
 pub fn Earlier.owner_of(self, id: Str, account: Account) -> Id {

@@ -14,7 +14,7 @@ import ./planner { Earlier }
 import ./plans { Plan }
 import ./report { Report, Warnings }
 import ./state {
-  a_current_proposal_names_the_leavers, Acceptance, database, Proposal, State, Status,
+  a_current_proposal_names_the_leavers, Acceptance, Counts, database, Proposal, State, Status,
 }
 
 pub fn add_routes(edit router: http.Router<Text>) {
@@ -67,8 +67,8 @@ fn view(state: State, id: Str, now: Moment) -> ProposalView {
   }
 }
 
-// A plan, and how many proposals had been accepted when its inputs were read.
-type Draft { plan: Plan, acceptances_before: Int }
+// A plan, and the State's counts when its inputs were read.
+type Draft { plan: Plan, before: Counts }
 
 fn draft(state: State, today: time.Date, earlier: Earlier? = none) -> Draft {
   inputs = state.inputs(today)
@@ -76,18 +76,12 @@ fn draft(state: State, today: time.Date, earlier: Earlier? = none) -> Draft {
     fail error.conflict("upload a roster first", code: "no_roster")
   }
 
-  Draft { plan: Plan(inputs, earlier), acceptances_before: state.acceptances() }
+  Draft { plan: Plan(inputs, earlier), before: state.counts() }
 }
 
 fn save(edit state: State, edit tx: Tx, drafted: Draft) -> Response {
   id = tx.new_id()
-  state.add_proposal(
-    id,
-    drafted.plan,
-    drafted.acceptances_before,
-    state.name_of(tx.user_id),
-    tx.now,
-  )
+  state.add_proposal(id, drafted.plan, drafted.before, state.name_of(tx.user_id), tx.now)
   Created(view(state, id, tx.now)).respond()
 }
 

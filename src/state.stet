@@ -28,6 +28,7 @@ pub data Proposal {
   change_list: ChangeList? = none,  // if it revises another
   // How many proposals had been accepted when it was made. Older versions didn't save that.
   acceptances_before: Int? = none,
+  transfers_before: Int = 0,  // the State's `transfers` when it was made
 }
 
 pub data Acceptance { by: Text, at: Moment, acknowledged: Warnings }
@@ -71,6 +72,11 @@ pub type State {
   pub moves: store.Table<Text, List<Move>> = store.Table(),  // by proposal
   // Counts the changes to accounts, the roster and pins.
   pub readonly revision: Int = 0,
+  // Counts the transfers that moved anything. Older versions didn't count theirs.
+  transfers: Int = 0,
+  // By account, the number of the last transfer that moved it. A row outlasts its account, which
+  // may be uploaded again.
+  last_transfers: store.Table<Text, Int> = store.Table(),
 }
 
 pub State is store.Tables
@@ -112,7 +118,14 @@ pub fn State.inputs(self, today: time.Date) -> Inputs {
   Inputs { book: @book(), roster: @roster(), pins: @all_pins(), today }
 }
 
-pub fn State.acceptances(self) -> Int { @proposals.count_by(it => it.status, "accepted") }
+fn State.acceptances(self) -> Int { @proposals.count_by(it => it.status, "accepted") }
+
+// How many acceptances and transfers there have been.
+pub data Counts { acceptances: Int, transfers: Int }
+
+pub fn State.counts(self) -> Counts {
+  Counts { acceptances: @acceptances(), transfers: @transfers }
+}
 
 // Whether any proposal has been accepted since this one was made.
 pub fn State.has_accepted_since(self, proposal: Proposal) -> Bool {
@@ -131,34 +144,47 @@ pub fn State.has_accepted_since(self, proposal: Proposal) -> Bool {
   false
 }
 
-// The proposal `id`, as a revision needs it.
+// Whether a transfer has moved the account since the proposal `id` was made.
+spec fn State.is_transferred_since(self, account: Text, id: Text) -> Bool {
+  @last_transfers.row(account) is some(number)
+    and @proposals.row(id) is some(proposal)
+    and number > proposal.transfers_before
+}
+
+// The proposal `id`, as a revision needs it. A later transfer overrides its move of an account.
 pub fn State.as_earlier(self, id: Str) -> Earlier {
   claim result.proposal == id
   claim @moves.row(id) is some(moves)
-    and (every move in moves { result.moved_to.has(move.id) })
+    and (every move in moves {
+      result.moved_to.has(move.id) or @is_transferred_since(move.id, id)
+    })
     and every account, to in result.moved_to {
-      any move in moves { move.id == account and move.to == to }
+      not @is_transferred_since(account, id)
+        and any move in moves { move.id == account and move.to == to }
     }
 
-  moved_to = @moves.read(id, moves => Map.of(moves, move => (move.id, move.to)))
+  seen = @proposals.read(id, proposal => proposal.transfers_before)
+    else panic("there's no such proposal")
+  var moved_to = @moves.read(id, moves => Map.of(moves, move => (move.id, move.to)))
     else panic("every proposal has its moves")
+  moved_to.retain((account, _) => not (@last_transfers.get(account) is some(last) and last > seen))
   Earlier { proposal: id, moved_to }
 }
 
-// The plan may have been made from an earlier State, and is then stale from the start. That's told
-// from its inputs and not from a revision, so that a proof can rely on it.
-// `acceptances_before` is that earlier State's too.
+// The plan may have been made from an earlier State, which had the counts `before`, and is then
+// stale from the start. That's told from its inputs and not from a revision, so that a proof can
+// rely on it. Transfers there and back leave the inputs as they were, but not the earlier owners.
 pub fn State.add_proposal(
   edit self,
   id: Str,
   plan: Plan,
-  acceptances_before: Int,
+  before: Counts,
   made_by: Str,
   made_at: Moment,
 ) {
   claim @has_plan(id)
 
-  is_current = plan.inputs == @inputs(plan.inputs.today)
+  is_current = plan.inputs == @inputs(plan.inputs.today) and before.transfers == @transfers
   @moves.insert(id, plan.moves)
   @proposals.insert(id, Proposal {
     revision: if is_current { @revision } else { @revision - 1 },
@@ -167,7 +193,8 @@ pub fn State.add_proposal(
     moved_accounts: plan.moves.size,
     report: plan.report,
     change_list: plan.change_list,
-    acceptances_before,
+    acceptances_before: before.acceptances,
+    transfers_before: before.transfers,
   })
 
   prove @is_plan_of(id, plan)
@@ -308,7 +335,18 @@ fn State.has_moved_just_acquired(self, before: State) -> Bool {
 
 // Whether nothing has changed but accounts' owners, each to someone on the roster.
 fn State.has_just_transferred(self, before: State) -> Bool {
-  State { users, accounts, representatives, pins, proposals, moves, revision: _ } = self
+  State {
+    users,
+    accounts,
+    representatives,
+    pins,
+    proposals,
+    moves,
+    revision: _,
+    transfers: _,
+    last_transfers: _,
+  } = self
+
   just_owners = accounts.all_changes(before.accounts, (_, was, now) => match (was, now) {
     (some(earlier), some(account)) =>
       account == Account { ..earlier, owner: account.owner } and representatives.has(account.owner)
@@ -384,16 +422,41 @@ fn State.has_changed_inputs(self, before: State) -> Bool {
     and @pins.all_changes(before.pins, (_, _, _) => false))
 }
 
+// Gives the next number to a transfer, and to each account that it moved.
+fn State.record_transfer(edit self, before: State) {
+  var moved = List<Text>()
+  _ = @accounts.all_changes(before.accounts, (id, _, _) => {
+    moved.push(id)
+    true
+  })
+
+  @transfers += 1
+  for id in moved { @last_transfers.put(id, @transfers) }
+}
+
 pub State is saved_state.Stored {
   keeps_members = true
 
   fn add_to_change(before: State, edit after: State, edit _tx: Tx) {
-    if after.has_changed_inputs(before) { after.revision += 1 }
+    if not after.has_changed_inputs(before) { return }
+    after.revision += 1
+    if after.has_just_transferred(before) { after.record_transfer(before) }
   }
 
   fn rules(before: State, after: State, edit tx: Tx) {
     // A new table won't compile until it's listed here.
-    State { users, accounts, representatives, pins, proposals, moves, revision: _ } = after
+    State {
+      users,
+      accounts,
+      representatives,
+      pins,
+      proposals,
+      moves,
+      revision: _,
+      transfers: _,
+      last_transfers: _,
+    } = after
+
     role = before.role_of(tx.user_id)
 
     by_admin = users.all_changes(before.users, (_, _, _) => tx.role >= admin_role)

@@ -354,21 +354,22 @@ test "a proposal can't be saved with a revision that's yet to come" {
   }) == rule
 }
 
-type Meanwhile = nothing | account | roster | pin
+type Meanwhile = nothing | account | roster | pin | transfers_there_and_back
 
 test "a plan is saved as stale if its inputs changed while it was being made" {
   var state = company()
   enroll(edit state, "bo")
   (today, meanwhile) = (time.date(Moment.epoch()), each(Meanwhile.all))
-  plan = Plan(state.inputs(today))
+  (plan, counts) = (Plan(state.inputs(today)), state.counts())
   match meanwhile {
     :nothing => {}
     :account => state.accounts.put("new", account("ann"))
     :roster => enroll(edit state, "bo", target: 4)
     :pin => state.pins.put(("sub", "manager"), "bo")
+    :transfers_there_and_back => state.transfers += 2
   }
 
-  state.add_proposal("p", plan, 0, "analyst", Moment.epoch())
+  state.add_proposal("p", plan, counts, "analyst", Moment.epoch())
   expect state.status_of("p", today) == if meanwhile is :nothing { Status.open } else { :stale }
   expect state.moves.get("p") == plan.moves and state.proposals.get("p")?.report == plan.report
 }
@@ -595,9 +596,13 @@ test "the rules let any company be uploaded, and its plan be saved and accepted"
   }
 
   (plan, now) = (Plan(state.inputs(inputs.today)), samples.midnight(0))
-  expect broken_by("analyst", state, after => after.add_proposal("p", plan, 0, "analyst", now), now)
-    == ""
-  state.add_proposal("p", plan, 0, "analyst", now)
+  expect broken_by(
+    "analyst",
+    state,
+    after => after.add_proposal("p", plan, state.counts(), "analyst", now),
+    now,
+  ) == ""
+  state.add_proposal("p", plan, state.counts(), "analyst", now)
   expect broken_by("director", state, after => {
     after.make_moves("p")
     after.remove_pins(after.pins.keys_in(:all))

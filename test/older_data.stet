@@ -114,8 +114,24 @@ fn an_older_proposal_is_revised_until_another_is_accepted() {
   stop(server)
 }
 
+fn a_transfer_overrides_an_older_proposal() {
+  server = start_on(with_reviewed_proposal)
+  director = log_in("director")
+  earlier: Url = "/proposals/{only_proposal(director).id}"
+  transfer = web.Request { method: "PUT", body: :json(`{"owner":"ann"}`) }
+  _ = director.request("/accounts/dyn/owner", transfer)
+
+  revised: Url = "/proposals/{director.post_json<Proposal>("{earlier}/revisions", `{}`).id}"
+  if not director.get("{revised}/changes").body.contains(`"was":"ann","now":"bo"`) {
+    panic("Bo has too little work, but nothing is listed as going to him")
+  }
+
+  stop(server)
+}
+
 fn main() {
   an_open_proposal_needs_the_count()
   an_accepted_proposal_shows_no_count()
   an_older_proposal_is_revised_until_another_is_accepted()
+  a_transfer_overrides_an_older_proposal()
 }
