@@ -757,6 +757,14 @@ fn Team.changes_in_short(self, path: Str) -> List<Text> {
   shown.map(one => "{one.account} {one.was} {one.now} {one.reason}")
 }
 
+// Pins the account, makes a proposal, withdraws the pin, and returns the proposal's path.
+fn Team.propose_under_pin(self, id: Str, representative: Str) -> Text {
+  expect pin(@manager, id, representative).status() == 204
+  path = @propose()
+  expect @manager.delete("/accounts/{id}/pin").status() == 204
+  path
+}
+
 fn Team.proposal_count(self) -> Int { @director.get("/proposals").int_at("proposals.size") }
 
 test "a revision keeps the moves that were reviewed, where a new proposal starts afresh" {
@@ -911,6 +919,23 @@ test "only a planner revises a proposal, and not once it or another has been acc
     expect is_conflict(team.try_revising(before), "superseded")
     expect team.try_revising(after).status() == 201
     expect is_conflict(team.try_revising(revised), "already_accepted")
+  })
+}
+
+test "an acceptance that moves nothing still makes the earlier proposals stale" {
+  with_server(() => {
+    team = hire_team()
+    expect team.send_rows([row("a", 10, [`"owner":"ann"`]), row("b", 10, [`"owner":"bo"`])])
+        .status()
+      == 200
+    team.set_targets([("ann", 10), ("bo", 10)])
+    revised = team.revise(team.propose_under_pin("a", "bo"))
+    expect team.moves_in_short(revised) == "a to bo, b to ann"
+
+    expect team.accept(team.propose(), `{}`).int_at("moved_accounts") == 0
+    expect team.status_of(revised) == "stale" and is_conflict(team.accept(revised, `{}`), "stale")
+    expect is_conflict(team.try_revising(revised), "superseded")
+    expect team.owner_of("a") == "ann" and team.status_of(team.propose()) == "open"
   })
 }
 

@@ -14,12 +14,17 @@ const with_accepted_proposal: [u8] = embed "older/accepted.journal"
 // This is from before revisions, and has what `set_up_review` in src/main.tests leaves.
 const with_reviewed_proposal: [u8] = embed "older/reviewed.journal"
 
+// In this one, an acceptance that moved nothing left an earlier revision open. That would swap
+// Ann's account "a" for Bo's "b".
+const with_superseded_proposal: [u8] = embed "older/superseded.journal"
+
 data Warnings { pin_conflicts: Int, unmet_targets: Int, leaving: Int }
 data Acceptance { acknowledged: Warnings }
 data Proposal is Json { id: Text, status: Text, accepted: Acceptance? = none }
 data Proposals is Json { proposals: List<Proposal> }
 data Move { account: Text, to: Text }
 data Moves is Json { moves: List<Move> }
+data Account is Json { owner: Text }
 
 // These moves and lists are as that version showed them.
 const acme = `{"account":"acme","name":"acme","workload":20,"from":"ann","to":"anne"}`
@@ -54,6 +59,14 @@ fn only_proposal(director: web.Client) -> Proposal {
   proposal
 }
 
+fn check_refused(director: web.Client, path: Url, code: Str) {
+  :response(refused) = director.send(path, web.Request { method: "POST", body: :json(`{}`) })
+    else panic("there was no reply")
+  if refused.status != 409 or not refused.body.contains("\"error\":\"{code}\"") {
+    panic("it wasn't refused for that reason")
+  }
+}
+
 fn check_accepted(director: web.Client, leaving: Int) {
   Proposal { id, accepted, .. } = only_proposal(director)
   if accepted?.acknowledged != Warnings { pin_conflicts: 0, unmet_targets: 0, leaving } {
@@ -73,12 +86,7 @@ fn an_open_proposal_needs_the_count() {
   server = start_on(with_open_proposal)
   director = log_in("director")
   path: Url = "/proposals/{only_proposal(director).id}/accept"
-  :response(refused) = director.send(path, web.Request { method: "POST", body: :json(`{}`) })
-    else panic("there was no reply")
-  if refused.status != 409 or not refused.body.contains("not_acknowledged") {
-    panic("it didn't need the count")
-  }
-
+  check_refused(director, path, "not_acknowledged")
   if only_proposal(director).status != "open" { panic("it isn't open") }
   _ = director.post(path, :json(`{"leaving":1}`))
   check_accepted(director, leaving: 1)
@@ -105,12 +113,7 @@ fn an_older_proposal_is_revised_until_another_is_accepted() {
   }
 
   _ = director.post("{revised}/accept", :json(`{"leaving":1}`))
-  :response(refused) = director.send("{earlier}/revisions", web.Request { method: "POST" })
-    else panic("there was no reply")
-  if refused.status != 409 or not refused.body.contains("superseded") {
-    panic("it isn't superseded")
-  }
-
+  check_refused(director, "{earlier}/revisions", "superseded")
   stop(server)
 }
 
@@ -129,9 +132,28 @@ fn a_transfer_overrides_an_older_proposal() {
   stop(server)
 }
 
+fn a_superseded_proposal_is_stale() {
+  server = start_on(with_superseded_proposal)
+  director = log_in("director")
+  proposals = director.get_json<Proposals>("/proposals").proposals
+  if proposals.map(one => one.status).join(" ") != "accepted stale stale" {
+    panic("the proposals from before the acceptance aren't stale")
+  }
+
+  check_refused(director, "/proposals/{proposals[1].id}/accept", "stale")
+  check_refused(director, "/proposals/{proposals[1].id}/revisions", "superseded")
+  if director.get_json<Account>("/accounts/a").owner != "ann" { panic("the account has moved") }
+  if director.post_json<Proposal>("/proposals", `{}`).status != "open" {
+    panic("a new proposal isn't open")
+  }
+
+  stop(server)
+}
+
 fn main() {
   an_open_proposal_needs_the_count()
   an_accepted_proposal_shows_no_count()
   an_older_proposal_is_revised_until_another_is_accepted()
   a_transfer_overrides_an_older_proposal()
+  a_superseded_proposal_is_stale()
 }
