@@ -96,6 +96,17 @@ fn Team.accept(self, path: Str, warnings: Str = one_leaver) -> Reply {
   @director.post("{path}/accept", warnings)
 }
 
+// Acknowledges whatever the proposal warns of.
+fn Team.accept_as_shown(self, path: Str) -> Reply {
+  shown = @director.get(path)
+  var warnings = json.object()
+  for kind in ["pin_conflicts", "unmet_targets", "leaving"] {
+    warnings = warnings.put(kind, shown.int_at("{kind}.size"))
+  }
+
+  @accept(path, warnings.finish())
+}
+
 // ---- Users
 
 test "only the administrator adds users, and they outlast a crash" {
@@ -434,8 +445,12 @@ test "two acquisitions at the same time can't make a loop" {
 test "of two proposals that are accepted at the same time, only one takes effect" {
   with_server(() => {
     team = set_up()
-    paths = [team.propose(), team.propose()]
-    statuses = simulate(only: [], () => tasks.map_index(2, i => team.accept(paths[i]).status()))
+    has_moves = each(true, false)
+    if not has_moves { expect team.accept(team.propose()).status() == 200 }
+    (paths, warnings) =
+      ([team.propose(), team.propose()], if has_moves { one_leaver } else { `{}` })
+    statuses =
+      simulate(only: [], () => tasks.map_index(2, i => team.accept(paths[i], warnings).status()))
     expect statuses.sorted() == [200, 409]
   })
 }
@@ -1569,6 +1584,7 @@ type Client = acme | bolt | cog
 type Step =
   | propose
   | revise(Small)
+  | accept(Small)
   | transfer(Client, Who)
   | acquire(Client, Client)
   | pin(Client, Who)
@@ -1579,7 +1595,11 @@ type Step =
 type Steps = List<Step> where it.size <= 16
 
 // A proposal, and what has happened since it was made.
-data Made { path: Text, transferred: Set<Text> = Set() }
+data Made {
+  path: Text,
+  transferred: Set<Text> = Set(),
+  first_accepted: Text? = none,  // the path of this proposal, or of another
+}
 
 type History { team: Team, made: List<Made> }
 
@@ -1592,6 +1612,7 @@ fn History.follow(edit self, step: Step) {
   match step {
     :propose => @made.push(Made { path: @team.propose() })
     :revise(number) => @revise(number % @made.size)
+    :accept(number) => @accept(number % @made.size)
     :transfer(account, who) => @transfer(account.name, who.name)
     :acquire(account, parent) => _ = @team.acquire(account.name, parent.name)
     :pin(account, who) => _ = pin(@team.manager, account.name, who.name)
@@ -1616,8 +1637,28 @@ fn History.transfer(edit self, id: Str, owner: Str) {
   }
 }
 
+fn History.accept(edit self, index: Int) {
+  Made { path, first_accepted, .. } = @made[index]
+  status = @team.status_of(path)
+  reply = @team.accept_as_shown(path)
+  if first_accepted == path {
+    expect status == "accepted" and is_conflict(reply, "already_accepted")
+  } else if first_accepted is none and status == "open" {
+    expect reply.status() == 200
+    for edit made in @made { made.first_accepted = made.first_accepted else path }
+  } else {
+    expect status == "stale" and is_conflict(reply, "stale")
+  }
+}
+
 fn History.revise(edit self, index: Int) {
   earlier = @made[index]
+  if earlier.first_accepted is some(accepted) {
+    code = if accepted == earlier.path { "already_accepted" } else { "superseded" }
+    expect is_conflict(@team.try_revising(earlier.path), code)
+    return
+  }
+
   path = @team.revise(earlier.path)
   (moves, changes) = (@team.moves_of(path), @team.changes_of(path))
   for move in moves.filter(one => earlier.transferred.has(one.account)) {
@@ -1644,6 +1685,23 @@ test "after any history, a revision lists just its changes, and so any move of w
     var history = History()
     for step in steps { history.follow(step) }
     for index in 0..history.made.size { history.revise(index) }
+  })
+}
+
+test "after any history, a new proposal can be accepted, and then none from before that" (
+  steps: Steps,
+) {
+  set_time_limit(5m)
+  with_server(() => {
+    var history = History()
+    for step in steps { history.follow(step) }
+
+    // The first acceptance may move accounts, and the second then seldom does.
+    for _ in 0..2 {
+      for _ in 0..2 { history.follow(:propose) }
+      expect history.team.status_of(history.made[history.made.size - 1].path) == "open"
+      for index in reverse 0..history.made.size { history.accept(index) }
+    }
   })
 }
 

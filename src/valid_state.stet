@@ -96,11 +96,13 @@ spec fn State.has_carried_out(self, plan: Plan) -> Bool {
   }
 }
 
-// The proposal was up to date, named just the leavers, and had its warnings acknowledged. It has
-// made just its moves, and left every account with someone on the roster.
+// The proposal was up to date, was made after every earlier acceptance, named just the leavers, and
+// had its warnings acknowledged. It has made just its moves, and left every account with someone on
+// the roster.
 spec fn State.has_accepted(self, before: State, id: Text) -> Bool {
   before.proposals.row(id) is some(shown)
     and shown.revision == before.revision
+    and (if shown.acceptances_before is some(count) { before.acceptances() <= count })
     and @proposals.row(id)?.accepted is some(acceptance)
     and acceptance.acknowledged.pin_conflicts == shown.report.pin_conflicts.size
     and acceptance.acknowledged.unmet_targets == shown.report.unmet_targets.size
