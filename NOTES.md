@@ -15,6 +15,7 @@
 12. Only the director can transfer an account, and only to someone on the roster.
 13. A transfer changes nothing but ownership, and a refused one changes nothing at all.
 14. If an account was transferred after a proposal was made, no revision of that proposal moves it without listing the change.
+15. No proposal can be accepted once another has been accepted since it was made.
 
 ## Other rules
 - A deal is near closing if it's expected within 30 days of today in UTC, or is overdue.
@@ -33,7 +34,7 @@
 - An acceptance supersedes the proposals that were made before it, even if it moves nothing. A revision is refused if its earlier proposal is accepted, superseded or discarded while it's being worked out.
 - A revision's changes are fixed when it's made, and outlast its acceptance and the discarding of the earlier proposal.
 - The director may accept a proposal despite its warnings, by stating their counts.
-- A proposal is stale, and can't be accepted, once any account, the roster or any pin has changed, or a deal that it would move has come near closing.
+- A proposal is stale, and can't be accepted, once any account, the roster or any pin has changed, another proposal has been accepted, or a deal that it would move has come near closing.
 - Acceptance clears all pins and keeps the roster. An accepted proposal and its handover lists are kept for good, and show accounts as they were then.
 - A proposal that was accepted before leavers had to be acknowledged shows 0 for them under `acknowledged`. One that's still open from then needs the count.
 - An upload that would divide a family is refused. A parent that it keeps counts in the checks for loops and divided families, like one that was sent. Accounts that an upload doesn't list are left alone, and an upload that changes nothing leaves proposals open.

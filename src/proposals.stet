@@ -13,9 +13,7 @@ import ./moves { Move }
 import ./planner { Earlier }
 import ./plans { Plan }
 import ./report { Report, Warnings }
-import ./state {
-  a_current_proposal_names_the_leavers, Acceptance, Counts, database, Proposal, State, Status,
-}
+import ./state { Acceptance, Counts, database, Proposal, State, Status }
 
 pub fn add_routes(edit router: http.Router<Text>) {
   router.write("DELETE /proposals/:id", discard)
@@ -211,7 +209,6 @@ fn accept(director: Director, request: Request, id: Str, acknowledged: Warnings)
       )
     }
 
-    proof a_current_proposal_names_the_leavers(state, id)
     state.make_moves(id)
 
     // The pins were for this reshuffle, and would otherwise bind next year's.

@@ -258,23 +258,24 @@ pub fn State.must_stay(self, account: Account, today: time.Date) -> Bool {
   account.is_closing(today) and not @is_leaving(account.owner)
 }
 
-// A proposal goes stale when its inputs change, or when a deal that it would move comes near
-// closing.
+// A proposal goes stale when its inputs change, when another is accepted, or when a deal that it
+// would move comes near closing.
 pub fn State.status_of(self, id: Str, today: time.Date) -> Status {
   claim (result is :accepted) == (@proposals.row(id)?.accepted is not none)
   claim (result is :open)
     == (@proposals.row(id) is some(proposal)
       and proposal.accepted is none
       and proposal.revision == @revision
+      and not @has_accepted_since(proposal)
       and @moves.row(id) is some(moves)
       and every move in moves { not @must_stay(move.account, today) })
 
-  (revision, is_accepted) = @proposals.read(
-    id,
-    found => (found.revision, found.accepted is not none),
-  ) else panic("there's no such proposal")
+  (is_accepted, is_current) = @proposals.read(id, found => {
+    (found.accepted is not none, found.revision == @revision and not @has_accepted_since(found))
+  }) else panic("there's no such proposal")
+
   if is_accepted { return :accepted }
-  if revision != @revision { return :stale }
+  if not is_current { return :stale }
 
   moves_a_deal = @moves.read(id, moves => moves.any(move => @must_stay(move.account, today)))
     else panic("every proposal has its moves")
@@ -619,6 +620,16 @@ pub State is saved_state.Stored {
     if not tx.skips_proof {
       proved require if before.is_valid() { after.follows_from(before) }
       proved require if before.is_valid() { deals_stay }
+      prove every id: Text {
+        if before.is_valid()
+            and before.proposals.row(id) is some(shown)
+            and shown.revision == before.revision {
+          before.are_leavers(shown.report.leaving)
+        }
+      } by {
+        a_current_proposal_names_the_leavers(before, id)
+      }
+
       proved require every id: Text {
         if before.is_valid()
             and before.proposals.row(id)?.accepted is none

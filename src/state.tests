@@ -413,6 +413,8 @@ test "of a proposal that an older version saved, it's told whether another was a
   accepted = Acceptance { by: "director", at: Moment.epoch() + at, acknowledged: one_leaver }
   state.proposals.insert("other", Proposal { ..older, revision, moved_accounts, accepted })
   expect state.has_accepted_since(older) == is_since
+  expect state.status_of("older", time.date(Moment.epoch()))
+    == if is_since { Status.stale } else { :open }
 }
 
 // Accepts the proposal "p", which gives Ann's family to Bo.
@@ -448,6 +450,16 @@ test "the director accepts a whole, open proposal, knowing its warnings" {
 
   before.revision += 1
   expect broken_by("director", before, state => accept_p(edit state)) == fair_acceptance
+}
+
+test "a proposal isn't accepted once another has been since it was made" {
+  (acceptances_before, rule) = each((0, fair_acceptance), (1, ""))
+  var before = company_with_proposal()
+  _ = before.proposals.update("p", proposal => { proposal.acceptances_before = acceptances_before })
+  proposal = before.proposals.get("p") else panic("it was just added")
+  accepted = Acceptance { by: "director", at: Moment.epoch(), acknowledged: one_leaver }
+  before.proposals.insert("other", Proposal { ..proposal, accepted })
+  expect broken_by("director", before, state => accept_p(edit state)) == rule
 }
 
 test "only the director accepts a proposal, even one that moves nothing" {
