@@ -74,6 +74,39 @@ test "any company gets a proposal, and no family moves out of a region that some
   }
 }
 
+// ---- Sharing a miss
+
+// Each person has a number of accounts of workload `scale`, and a target of so many accounts.
+fn equal_accounts(people: [(Id, Int, Int)], scale: book.Workload = 1) -> Inputs {
+  var inputs = company([], [])
+  for (who, count, target) in people {
+    inputs.roster[who] = person(target * scale)
+    for n in 0..count {
+      inputs.book["{who}{n}"] = Account { ..account(who), workload: scale }
+    }
+  }
+
+  inputs
+}
+
+fn count_of(owners: Owners, who: Str) -> Int { owners.count((_, owner) => owner == who) }
+
+fn moves_in(inputs: Inputs, owners: Owners) -> Int {
+  inputs.book.count((id, one) => owners[id] != one.owner)
+}
+
+test "small targets share too little work as large ones do" {
+  inputs = equal_accounts([("ann", 10, 30), ("bo", 5, 5)], scale: each<book.Workload>(1, 20, 100))
+  owners = propose(inputs)
+  expect moves_in(inputs, owners) == 3 and count_of(owners, "bo") == 2
+}
+
+test "small targets share too much work as large ones do" {
+  inputs = equal_accounts([("ann", 45, 30), ("bo", 2, 2)], scale: each<book.Workload>(1, 20, 100))
+  owners = propose(inputs)
+  expect moves_in(inputs, owners) == 1 and count_of(owners, "bo") == 3
+}
+
 // ---- Revisions
 
 test "a withdrawn pin's move is kept, unless nobody covers the region" {
