@@ -1,4 +1,4 @@
-import ./samples { account, allowed_owners, company, Drawn, person, pin, Small, top_of }
+import ./samples { account, allowed_owners, company, Drawn, Miss, person, pin, Small, top_of }
 
 test "subsidiaries travel with their parent, whose region is the one that counts" {
   accounts = [
@@ -105,6 +105,55 @@ test "small targets share too much work as large ones do" {
   inputs = equal_accounts([("ann", 45, 30), ("bo", 2, 2)], scale: each<book.Workload>(1, 20, 100))
   owners = propose(inputs)
   expect moves_in(inputs, owners) == 1 and count_of(owners, "bo") == 3
+}
+
+fn miss_of(inputs: Inputs, owners: Owners) -> Miss {
+  var miss = Miss {}
+  for who, one in inputs.roster {
+    load = inputs.book.keys().filter(id => owners[id] == who).sum(id => inputs.book[id].workload)
+    miss.add(load, one.target, one.tolerance_percent)
+  }
+
+  miss
+}
+
+fn Drawn.with_tolerances(self, tolerances: [roster.Percent; 4]) -> Inputs {
+  var inputs = @inputs()
+  for index, who in inputs.roster.keys() {
+    inputs.roster[who].tolerance_percent = tolerances[index]
+  }
+
+  inputs
+}
+
+test "no family could go to someone else and lessen the miss, in steps of 5% of each target" (
+  drawn: Drawn,
+  tolerances: [roster.Percent; 4],
+) {
+  inputs = drawn.with_tolerances(tolerances)
+  owners = propose(inputs)
+  miss = miss_of(inputs, owners)
+  for id in inputs.book.keys().filter(one => inputs.book[one].parent is none) {
+    for who in allowed_owners(inputs, id) {
+      var other = copy owners
+      for member in samples.family_of(inputs.book, id) { other[member] = who }
+      expect miss_of(inputs, other) >= miss
+    }
+  }
+}
+
+type Scale = Int where 2 <= it <= 1_000
+
+test "a proposal is the same in whatever unit work is counted" (
+  drawn: Drawn,
+  tolerances: [roster.Percent; 4],
+  scale: Scale,
+) {
+  inputs = drawn.with_tolerances(tolerances)
+  var scaled = copy inputs
+  for id in inputs.book.keys() { scaled.book[id].workload *= scale }
+  for who in inputs.roster.keys() { scaled.roster[who].target *= scale }
+  expect propose(scaled) == propose(inputs)
 }
 
 // ---- Revisions

@@ -128,3 +128,26 @@ pub fn allowed_owners(inputs: Inputs, id: Str) -> List<Text> {
   if not pinned.is_empty() { return pinned }
   if covering.is_empty() and inputs.roster.has(top.owner) { [top.owner] } else { eligible }
 }
+
+// How far some people are from their targets, where less is better. A target of 0 has steps of
+// nothing, so work that's given to those people counts before any other miss, and is best spread
+// evenly among them.
+pub data Miss { unwanted: Int = 0, unwanted_squares: Int = 0, in_steps: Int = 0 }
+pub Miss is Ordered
+
+// Each hundredth of a unit beyond the tolerance counts 1 in the first 5% of the target, 2 in the
+// next, and so on. It's slow, and shares no code with the search.
+pub fn Miss.add(edit self, load: Int, target: Int, tolerance_percent: Int) {
+  if target == 0 {
+    @unwanted += load
+    @unwanted_squares += load * load
+    return
+  }
+
+  var left = 100 * (load - target).abs() - tolerance_percent * target, weight = 1
+  while left > 0 {
+    @in_steps += weight * min(left, 5 * target)
+    left -= 5 * target
+    weight += 1
+  }
+}
