@@ -4,7 +4,7 @@
 // best answer. The same input always gets the same answer.
 //
 // It knows nothing of deals, pins or regions, which only reach it as each family's choices.
-import ./roster { Band }
+import ./roster { Percent }
 
 pub data Family {
   workload: Int,
@@ -18,12 +18,14 @@ pub data Family {
 
 pub data Share { person: Size, accounts: Int }
 
-pub data Goal { target: Int, band: Band }
+pub data Goal { target: Int, tolerance_percent: Percent }
 
 // About how many moves a search may weigh. It then stops with the best answer that it has.
 const max_effort = 200_000_000
 
-const usual_steps = 20  // See `Goal.cost`.
+// The steps in which a miss is shared, in 200ths of a target. See `Goal.cost`.
+const usual_step = 10
+const fine_step = 1
 
 // Returns the representative for each family, who is one of its choices.
 pub fn assign(
@@ -59,7 +61,8 @@ spec fn earlier_load(families: [Family], person: Int) -> Int {
 
 spec fn earlier_owners_meet(families: [Family], goals: [Goal]) -> Bool {
   every person, goal in goals {
-    goal.band.low <= earlier_load(families, person) <= goal.band.high
+    100 * (earlier_load(families, person) - goal.target).abs()
+      <= goal.target * goal.tolerance_percent
   }
 }
 
@@ -79,15 +82,27 @@ fn Family.kept_with(self, person: Size) -> Int {
 
 fn Family.is_at_home_with(self, person: Size) -> Bool { @owner == person or @kept_with(person) > 0 }
 
-// How bad it is to have this workload. Each unit outside the band costs 1, and 1 more for each
-// whole step that it is from the band, where the target is `steps` steps long. So if the targets
-// can't all be met, a large miss is shared out, but nothing is moved just to even out small ones.
-fn Goal.cost(self, load: Int, steps: Int) -> i128 {
-  miss = max(@band.low - load, load - @band.high)
+// How far this workload is beyond the tolerance, which is at most 0 if it meets the target. It's
+// counted in 200ths of a unit, so that no tolerance or step is rounded, however small the target.
+fn Goal.miss(self, load: Int) -> Int {
+  200 * (load - @target).abs() - 2 * @target * @tolerance_percent
+}
+
+// More than the last part of a miss can cost at any target but 0, even with all of a company's
+// work.
+const steepest = 1 << 45
+
+// How bad it is to have this workload. Each part of the miss costs 2 in the first step beyond the
+// tolerance, 4 in the next, and so on. So if the targets can't all be met, a large miss is shared
+// out, but nothing is moved just to even out small ones. A target of 0 has steps of nothing, so its
+// miss is worse than any other.
+fn Goal.cost(self, load: Int, step: Int) -> i128 {
+  miss = @miss(load)
   if miss <= 0 { return 0 }
-  step = max(@target / steps, 1)
-  whole_steps = miss / step
-  i128(whole_steps + 1) * i128(2 * miss - step * whole_steps) / 2
+  if @target == 0 { return i128(miss) * i128(steepest + miss) }
+  step_size = step * @target
+  whole_steps = miss / step_size
+  i128(whole_steps + 1) * i128(2 * miss - step_size * whole_steps)
 }
 
 // What some moves would add to the cost, to the number of accounts that aren't with their earlier
@@ -120,7 +135,7 @@ type Search {
   goals: List<Goal>,
   holders: List<Size>,  // by family
   loads: List<Int>,     // by representative
-  steps: Int = usual_steps,
+  step: Int = usual_step,
   effort_left: Int,
 }
   // However the search is tuned, it never gives a family to someone who may not have it.
@@ -180,7 +195,7 @@ fn Search.new(families: [Family], goals: [Goal], effort: Int) -> Search {
 // Whether every target is met with no account changed, which can't be bettered.
 fn Search.is_settled(self) -> Bool {
   for person, goal in @goals {
-    if not (goal.band.low <= @loads[person] <= goal.band.high) { return false }
+    if goal.miss(@loads[person]) > 0 { return false }
   }
 
   for index, family in @families {
@@ -190,9 +205,9 @@ fn Search.is_settled(self) -> Bool {
   true
 }
 
-fn Search.aim_at(edit self, goals: [Goal], steps: Int, effort: Int) {
+fn Search.aim_at(edit self, goals: [Goal], step: Int, effort: Int) {
   @goals = copy goals
-  @steps = steps
+  @step = step
   @effort_left = effort
 }
 
@@ -216,10 +231,10 @@ fn Search.move(edit self, family: Size, to: Size) {
 
 fn Search.cost_of_adding(self, person: Size, workload: Int) -> i128 {
   (goal, load) = (@goals[person], @loads[person])
-  goal.cost(load + workload, @steps) - goal.cost(load, @steps)
+  goal.cost(load + workload, @step) - goal.cost(load, @step)
 }
 
-fn Search.cost_of(self, person: Size) -> i128 { @goals[person].cost(@loads[person], @steps) }
+fn Search.cost_of(self, person: Size) -> i128 { @goals[person].cost(@loads[person], @step) }
 
 fn Search.score(self) -> Effect {
   var total = Effect {}
@@ -388,11 +403,9 @@ fn Search.everyone(self) -> List<Size> { List.filled_by(@goals.size, person => S
 // weren't worth making.
 fn Search.spread_work(edit self, effort: Int) {
   goals = copy @goals
-  exact_goals =
-    goals.map(goal => Goal { ..goal, band: Band { low: goal.target, high: goal.target } })
-  @aim_at(exact_goals, steps: 200, effort)
+  @aim_at(goals.map(goal => Goal { ..goal, tolerance_percent: 0 }), fine_step, effort)
   @make_single_moves()
-  @aim_at(goals, usual_steps, effort)
+  @aim_at(goals, usual_step, effort)
   @make_single_moves()
   if @effort_left <= 0 { @make_last_moves() }
 }

@@ -1,4 +1,5 @@
 import random
+import ./samples { Miss }
 
 fn family(workload: Int, owner: Size?, choices: [Size], accounts: Int = 1) -> Family {
   earlier: List<Share> = if owner is some(person) { [Share { person, accounts }] } else { [] }
@@ -6,7 +7,7 @@ fn family(workload: Int, owner: Size?, choices: [Size], accounts: Int = 1) -> Fa
 }
 
 fn exact(targets: [Int]) -> List<Goal> {
-  targets.map(target => Goal { target, band: Band { low: target, high: target } })
+  targets.map(target => Goal { target, tolerance_percent: 0 })
 }
 
 fn loads_of(families: [Family], goals: [Goal], holders: [Size]) -> List<Int> {
@@ -16,7 +17,7 @@ fn loads_of(families: [Family], goals: [Goal], holders: [Size]) -> List<Int> {
 }
 
 test "nothing moves if the targets are already met" {
-  goal = Goal { target: 10, band: Band { low: 9, high: 11 } }
+  goal = Goal { target: 10, tolerance_percent: 10 }
   families = [family(10, 0, [0, 1]), family(1, 0, [0, 1]), family(9, 1, [0, 1])]
   expect assign(families, [goal, goal]) == [0, 0, 1]
 }
@@ -62,7 +63,7 @@ test "work crosses several regions to reach someone who has room" {
   }
 
   families.append(List.filled(70, family(1, 5, [5])))
-  goals = List.filled(6, Goal { target: 100, band: Band { low: 95, high: 105 } })
+  goals = List.filled(6, Goal { target: 100, tolerance_percent: 5 })
   loads = loads_of(families, goals, assign(families, goals))
   expect loads.all(load => 95 <= load <= 105)
 }
@@ -72,7 +73,7 @@ fn first_people(count: Size) -> List<Size> { List.filled_by(count, person => Siz
 // At 50,000 accounts and 1,000 people, the usual effort also weighs each move just four times.
 test "a team that doubles meets its targets, even if the search runs out of effort" {
   families = List.filled_by(500, index => family(1, Size(index % 5), first_people(10)))
-  goals = List.filled(10, Goal { target: 50, band: Band { low: 45, high: 55 } })
+  goals = List.filled(10, Goal { target: 50, tolerance_percent: 10 })
   holders = assign(families, goals, effort: 4 * 500 * 10)
   expect loads_of(families, goals, holders) == [55, 55, 55, 55, 55, 45, 45, 45, 45, 45]
   expect moves_in(families, holders) <= 227  // The fewest possible is 225.
@@ -127,6 +128,11 @@ test "with any effort, equal accounts meet any targets that they add up to" (
   expect loads_of(families, exact(targets), assign(families, exact(targets), effort)) == targets
 }
 
+test "a target of 0 takes nothing from the smallest other one, even if that has the most work" {
+  families = List.filled(20, family(2_500_000_000, each<Size?>(0, 1, none), [0, 1]))
+  expect assign(families + [family(1, 0, [0, 1])], exact([0, 1])).all(holder => holder == 1)
+}
+
 // Tries every assignment, and returns the fewest moves among those that meet all of the targets.
 fn fewest_moves(families: [Family], goals: [Goal]) -> Int? {
   var fewest: Int? = none
@@ -143,7 +149,8 @@ fn fewest_moves(families: [Family], goals: [Goal]) -> Int? {
 
 fn meets_targets(families: [Family], goals: [Goal], holders: [Size]) -> Bool {
   for person, load in loads_of(families, goals, holders) {
-    if load < goals[person].band.low or load > goals[person].band.high { return false }
+    Goal { target, tolerance_percent } = goals[person]
+    if 100 * (load - target).abs() > target * tolerance_percent { return false }
   }
 
   true
@@ -164,8 +171,7 @@ test "on small problems, the search is close to the best of all assignments" {
   for _ in 0..200 {
     families = List.filled_by(7, _ => family(5 + rng.below(20), Size(rng.below(3)), [0, 1, 2]))
     target = families.sum(one => one.workload) / 3
-    band = Band { low: target - target / 10, high: target + target / 10 }
-    goals = List.filled(3, Goal { target, band })
+    goals = List.filled(3, Goal { target, tolerance_percent: 10 })
     fewest = fewest_moves(families, goals) else continue
     solvable += 1
 
@@ -195,7 +201,7 @@ test "a revision puts the targets first, then few changes, and then few moves" {
   one = family(10, 0, [0, 1, 2])
   expect revise([one.given_to(1)], exact([10, 0, 0])) == [0]
 
-  anything = Goal { target: 10, band: Band { low: 0, high: 20 } }
+  anything = Goal { target: 10, tolerance_percent: 100 }
   expect revise([one.given_to(1)], [anything, anything, anything]) == [1]
 
   // One of them has to change, and one of those changes saves a move.
@@ -227,17 +233,13 @@ fn Drawn.revised(self, first: Person, others: Persons) -> Family {
   Family { ..@family(), accounts: owners.size, earlier: shares.filter(share => share.accounts > 0) }
 }
 
-// The cost, counted one unit at a time.
-fn miss_of(families: [Family], goals: [Goal], holders: [Size]) -> Int {
-  var total = 0
+fn miss_of(families: [Family], goals: [Goal], holders: [Size]) -> Miss {
+  var miss = Miss {}
   for person, load in loads_of(families, goals, holders) {
-    Goal { target, band } = goals[person]
-    for unit in 0..max(band.low - load, load - band.high) {
-      total += 1 + unit / max(target / 20, 1)
-    }
+    miss.add(load, goals[person].target, goals[person].tolerance_percent)
   }
 
-  total
+  miss
 }
 
 test "with any effort, undoing any of a revision's changes would add to the miss" (
@@ -266,7 +268,7 @@ test "a revision sends work across several regions, even if someone else's targe
   }
 
   families.append(List.filled(70, family(1, 5, [5])))
-  goals = List.filled(7, Goal { target: 100, band: Band { low: 95, high: 105 } })
+  goals = List.filled(7, Goal { target: 100, tolerance_percent: 5 })
   loads = loads_of(families, goals, revise(families, goals))
   expect loads[..6].all(load => 95 <= load <= 105)
 }
@@ -275,7 +277,7 @@ test "a revision sends work across several regions, even if someone else's targe
 // work.
 test "revising what hasn't changed seldom stirs it up, though the targets can't be met" {
   set_time_limit(120s)
-  var rng = random.new(1), changes = List<Int>()
+  var rng = random.new(1), stirred = 0
   for _ in 0..8 {
     families = List.filled_by(600, _ => {
       region = min(rng.below(30), rng.below(60))
@@ -284,13 +286,24 @@ test "revising what hasn't changed seldom stirs it up, though the targets can't 
     })
 
     target = families.sum(one => one.workload) / 24
-    goals =
-      List.filled(30, Goal { target, band: Band { low: target * 9 / 10, high: target * 11 / 10 } })
+    goals = List.filled(30, Goal { target, tolerance_percent: 10 })
     first = assign(families, goals)
     revised = revise(List.filled_by(600, index => families[index].given_to(first[index])), goals)
     expect miss_of(families, goals, revised) <= miss_of(families, goals, first)
-    changes.push(List.filled_by(600, index => revised[index] != first[index]).count(it => it))
+    changed = List.filled_by(600, index => revised[index] != first[index]).count(it => it)
+    if changed <= handful { continue }
+
+    // That's only allowed if it halves the miss of the people whom it affects.
+    stirred += 1
+    (was, now) = (loads_of(families, goals, first), loads_of(families, goals, revised))
+    var before = Miss {}, after = Miss {}
+    for person in first_people(30).filter(one => was[one] != now[one]) {
+      before.add(was[person], target, 10)
+      after.add(now[person], target, 10)
+    }
+
+    expect 2 * after.in_steps <= before.in_steps
   }
 
-  expect changes.all(count => count <= handful)
+  expect stirred <= 1
 }

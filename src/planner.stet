@@ -207,7 +207,11 @@ fn search(inputs: Inputs, earlier: Earlier?) -> Owners {
 
   Families { top_of, profiles } = families_of(inputs)
   team = Team(inputs.roster)
-  goals = inputs.roster.map((_, person) => Goal { target: person.target, band: person.band() })
+  goals = inputs.roster.map((_, person) => Goal {
+    target: person.target,
+    tolerance_percent: person.tolerance_percent,
+  })
+
   shares = team.shares_of(inputs.book, top_of, earlier)
   families = profiles.map((top, profile) => Family {
     workload: profile.workload,
