@@ -1,4 +1,5 @@
 import ./samples { account, allowed_owners, company, Drawn, Miss, person, pin, Small, top_of }
+import ./report
 
 test "subsidiaries travel with their parent, whose region is the one that counts" {
   accounts = [
@@ -154,6 +155,40 @@ test "a proposal is the same in whatever unit work is counted" (
   for id in inputs.book.keys() { scaled.book[id].workload *= scale }
   for who in inputs.roster.keys() { scaled.roster[who].target *= scale }
   expect propose(scaled) == propose(inputs)
+}
+
+// ---- Targets of 0
+
+// A leaver has 100 accounts of no workload, in this region. Only Di covers the east.
+fn idle_accounts(region: Str, pins: [Pin] = []) -> Inputs {
+  people = [("ann", person(29)), ("bo", person(29)), ("di", person(0, ["west", "east"]))]
+  var inputs = company([], people, pins)
+  for who in ["ann", "bo"] { inputs.book[who] = Account { ..account(who), workload: 30 } }
+  for n in 0..100 {
+    inputs.book["cy{n}"] = Account { ..account("cy", region: region), workload: 0 }
+  }
+
+  inputs
+}
+
+test "someone whose target is 0 only gets a leaver's accounts by a pin, or if nobody else may" {
+  (inputs, given) = each(
+    (idle_accounts("west"), 0),
+    (idle_accounts("west", [pin("cy7", "di")]), 1),
+    (idle_accounts("east"), 100),
+  )
+
+  owners = propose(inputs)
+  expect moves_in(inputs, owners) == 100 and count_of(owners, "di") == given
+  shown = report.report_on(inputs, owners)
+  expect shown.unmet_targets.is_empty() and shown.pin_conflicts.is_empty()
+}
+
+test "someone whose target is 0 doesn't share in too much work" {
+  inputs = equal_accounts([("ann", 45, 30), ("di", 0, 0)])
+  owners = propose(inputs)
+  expect moves_in(inputs, owners) == 0
+  expect report.report_on(inputs, owners).unmet_targets.map(load => load.representative) == ["ann"]
 }
 
 // ---- Revisions
