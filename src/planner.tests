@@ -191,6 +191,32 @@ test "someone whose target is 0 doesn't share in too much work" {
   expect report.report_on(inputs, owners).unmet_targets.map(load => load.representative) == ["ann"]
 }
 
+test "in any proposal or revision, someone whose target is 0 only gets a family for a reason" (
+  drawn: Drawn,
+  has_no_target: [Bool; 4],
+  has_no_workload: [Bool; 4],
+  moves: samples.DrawnMoves?,
+) {
+  var inputs = drawn.inputs()
+  for index, who in inputs.roster.keys() {
+    if has_no_target[index] { inputs.roster[who].target = 0 }
+  }
+
+  for index, id in inputs.book.keys() {
+    if has_no_workload[index % 4] { inputs.book[id].workload = 0 }
+  }
+
+  earlier = moves.map(drawn_moves => samples.earlier(drawn_moves))
+  for id, who in propose(inputs, earlier) {
+    if inputs.roster[who].target > 0 { continue }
+    family = samples.family_of(inputs.book, id)
+    expect inputs.book[id].owner == who
+      or family.any(member => earlier?.moved_to.get(member) == who)
+      or inputs.pins.any(one => family.has(one.account) and one.representative == who)
+      or allowed_owners(inputs, id).all(other => inputs.roster[other].target == 0)
+  }
+}
+
 // ---- Revisions
 
 test "a withdrawn pin's move is kept, unless nobody covers the region" {
