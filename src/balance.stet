@@ -3,7 +3,7 @@
 // few accounts moved. That's a bin packing problem, so this is a local search, which can miss the
 // best answer. The same input always gets the same answer.
 //
-// It knows nothing of deals, pins or regions, which only reach it as each family's choices.
+// It knows nothing of deals, pins or regions, which only reach it as who may have each family.
 import ./roster { Percent }
 
 pub data Family {
@@ -11,6 +11,8 @@ pub data Family {
   accounts: Int,
   owner: Size?,                 // none if they're leaving
   choices: Frozen<List<Size>>,  // who may have it: at least one, in rising order
+  // These people may only have it as its owner or an earlier owner. They're never all its choices.
+  keep_only: Frozen<Set<Size>>,
   // How many of its accounts each person is the earlier owner of. Unless a proposal is being
   // revised, its owner has them all.
   earlier: List<Share>,
@@ -27,7 +29,7 @@ const max_effort = 200_000_000
 const usual_step = 10
 const fine_step = 1
 
-// Returns the representative for each family, who is one of its choices.
+// Returns the representative for each family, who is one that may have it.
 pub fn assign(
   families: [Family],
   goals: [Goal],
@@ -35,7 +37,7 @@ pub fn assign(
   is_revision: Bool = false,
 ) -> List<Size> {
   claim result.size == families.size
-  claim every index, family in families { family.choices.has(result[index]) }
+  claim every index, family in families { family.allows(result[index]) }
   claim if may_all_stay(families) and earlier_owners_meet(families, goals) {
     every index, family in families { result[index] == family.earlier[0].person }
   }
@@ -66,8 +68,19 @@ spec fn earlier_owners_meet(families: [Family], goals: [Goal]) -> Bool {
   }
 }
 
+spec fn Family.allows(self, person: Size) -> Bool {
+  @choices.has(person) and (not @keep_only.has(person) or @is_at_home_with(person))
+}
+
 fn Family.may_go_to(self, person: Size) -> Bool {
+  claim if result { @allows(person) }
+
   @choices.get(@choices.partition_point(choice => choice < person)) == person
+    and not @is_barred_to(person)
+}
+
+fn Family.is_barred_to(self, person: Size) -> Bool {
+  @keep_only.has(person) and not @is_at_home_with(person)
 }
 
 // How many accounts have changed owner if `person` has this family.
@@ -140,7 +153,7 @@ type Search {
 }
   // However the search is tuned, it never gives a family to someone who may not have it.
   claim @holders.size == @families.size
-  claim every index, family in @families { family.choices.has(@holders[index]) }
+  claim every index, family in @families { family.allows(@holders[index]) }
 
 // Starts each family with an earlier owner if it may, or else its present one, and places the
 // others.
@@ -155,7 +168,10 @@ fn Search.new(families: [Family], goals: [Goal], effort: Int) -> Search {
   var search = Search {
     families,
     goals: copy goals,
-    holders: families.map(family => family.choices[0]),  // until each is placed
+    holders: families.map(family => {  // until each is placed
+      family.choices.first_where(choice => not family.is_barred_to(choice))
+        else panic("every family has a choice")
+    }),
     loads: List.filled(goals.size, 0),
     effort_left: effort,
   }
@@ -181,9 +197,9 @@ fn Search.new(families: [Family], goals: [Goal], effort: Int) -> Search {
   // Small families with a choice go last, since they can fill the gaps that the others leave.
   unplaced.sort_by(index => (families[index].choices.size > 1, 0 - families[index].workload))
   for index in unplaced {
-    workload = families[index].workload
-    person = families[index].choices.min_by(choice => {
-      (search.cost_of_adding(choice, workload), search.loads[choice] - goals[choice].target)
+    family = families[index]
+    person = family.choices.filter(choice => not family.is_barred_to(choice)).min_by(choice => {
+      (search.cost_of_adding(choice, family.workload), search.loads[choice] - goals[choice].target)
     }) else panic("every family has a choice")
 
     search.place(index, person)
@@ -212,7 +228,7 @@ fn Search.aim_at(edit self, goals: [Goal], step: Int, effort: Int) {
 }
 
 spec fn Search.may_move(self, family: Size, to: Size) -> Bool {
-  family < @families.size and @families[family].choices.has(to)
+  family < @families.size and @families[family].allows(to)
 }
 
 fn Search.place(edit self, family: Size, person: Size) {
@@ -262,7 +278,7 @@ fn Search.best_move(edit self, index: Size) -> Move? {
     if best is some(known) and known.effect.cost < cost { continue }
     effect = Effect { cost }.with_move(family, from, to)
     if best is some(known) and known.effect <= effect { continue }
-    best = Move { family: index, to, effect }
+    if not family.is_barred_to(to) { best = Move { family: index, to, effect } }
   }
 
   best

@@ -3,7 +3,14 @@ import ./samples { Miss }
 
 fn family(workload: Int, owner: Size?, choices: [Size], accounts: Int = 1) -> Family {
   earlier: List<Share> = if owner is some(person) { [Share { person, accounts }] } else { [] }
-  Family { workload, accounts, owner, choices: Frozen.of(copy choices), earlier }
+  Family {
+    workload,
+    accounts,
+    owner,
+    choices: Frozen.of(copy choices),
+    keep_only: Frozen.of(Set()),
+    earlier,
+  }
 }
 
 fn exact(targets: [Int]) -> List<Goal> {

@@ -137,6 +137,7 @@ type Team {
   numbers: Map<Text, Size>,
   everyone: Frozen<List<Size>>,
   by_region: Map<Text, Frozen<List<Size>>>,
+  untargeted: Frozen<Set<Size>>,  // those whose target is 0
 }
 
 fn Team.new(roster: Roster) -> Team {
@@ -150,6 +151,11 @@ fn Team.new(roster: Roster) -> Team {
 
   Team {
     everyone: Frozen.of(numbers.values()),
+    untargeted: Frozen.of(Set.of(numbers.filter_map((id, number) => if roster[id].target == 0 {
+      number
+    } else {
+      none
+    }))),
     numbers,
     by_region: Map.of_pairs(by_region.map((region, people) => (region, Frozen.of(people)))),
   }
@@ -171,6 +177,14 @@ fn Team.choices_for(self, family: Profile) -> Frozen<List<Size>> {
   if not pinned.is_empty() { return Frozen.of(pinned.sorted()) }
   if covering is none and @numbers.get(family.owner) is some(owner) { return Frozen.of([owner]) }
   eligible
+}
+
+// Someone whose target is 0 takes on no family, unless a pin on it names them, or none of its
+// choices has a larger target. If a pin names one of its choices, then pins name them all.
+fn Team.keep_only(self, family: Profile, choices: [Size]) -> Frozen<Set<Size>> {
+  is_pinned = family.pinned_to.any(id => @numbers.get(id) is some(number) and choices.has(number))
+  if is_pinned or choices.all(choice => @untargeted.has(choice)) { return Frozen.of(Set()) }
+  @untargeted
 }
 
 // Counts each family's accounts by their earlier owner, leaving out those who aren't on the roster.
@@ -213,12 +227,16 @@ fn search(inputs: Inputs, earlier: Earlier?) -> Owners {
   })
 
   shares = team.shares_of(inputs.book, top_of, earlier)
-  families = profiles.map((top, profile) => Family {
-    workload: profile.workload,
-    accounts: profile.accounts,
-    owner: team.numbers.get(profile.owner),
-    choices: team.choices_for(profile),
-    earlier: shares[top],
+  families = profiles.map((top, profile) => {
+    choices = team.choices_for(profile)
+    Family {
+      workload: profile.workload,
+      accounts: profile.accounts,
+      owner: team.numbers.get(profile.owner),
+      choices,
+      keep_only: team.keep_only(profile, choices),
+      earlier: shares[top],
+    }
   })
 
   people = inputs.roster.keys()

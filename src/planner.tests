@@ -191,6 +191,15 @@ test "someone whose target is 0 doesn't share in too much work" {
   expect report.report_on(inputs, owners).unmet_targets.map(load => load.representative) == ["ann"]
 }
 
+test "someone whose target is 0 keeps what takes no work, as its owner or an earlier owner" {
+  var inputs = idle_accounts("west")
+  inputs.book["cy1"].owner = "di"
+  expect propose(inputs).filter_map((id, who) => if who == "di" { id } else { none }) == ["cy1"]
+
+  revised = propose(inputs, Earlier { proposal: "p", moved_to: Map.of_pairs([("cy2", "di")]) })
+  expect count_of(revised, "di") == 2 and revised["cy1"] == "di" and revised["cy2"] == "di"
+}
+
 test "in any proposal or revision, someone whose target is 0 only gets a family for a reason" (
   drawn: Drawn,
   has_no_target: [Bool; 4],
