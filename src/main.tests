@@ -902,6 +902,27 @@ test "a revision leaves out a removed account, and its warnings have to be ackno
   })
 }
 
+test "a revision undoes a withdrawn pin's moves if they only take people off their targets" {
+  with_server(() => {
+    (team, has_leaver) = (hire_team(), each(false, true))
+    var rows = ["x", "y", "z"].map(id => row(id, 200, [`"owner":"bo"`]))
+    rows.push(row("big", 1_000, [`"owner":"ann"`]))
+    if has_leaver { rows.push(row("dyn", 10, [`"owner":"cy"`])) }
+    expect team.send_rows(rows).status() == 200
+    team.set_targets([("ann", 1_000), ("bo", 600)])
+
+    path = team.propose_under_pin("big", "bo")
+    needed = if has_leaver { "dyn to ann" } else { "" }
+    expect team.moves_in_short(path).contains(needed)
+
+    revised = team.revise(path)
+    expect team.changes_in_short(revised)
+      == ["big bo ann balance", "x ann bo balance", "y ann bo balance", "z ann bo balance"]
+    expect team.moves_in_short(revised) == needed
+    expect team.director.get(revised).int_at("unmet_targets.size") == 0
+  })
+}
+
 test "a revision goes stale, and is discarded, like any proposal" {
   with_server(() => {
     (team, path) = set_up_review()
