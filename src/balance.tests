@@ -200,6 +200,10 @@ fn Family.given_to(self, person: Size) -> Family {
   Family { ..self, earlier: [Share { person, accounts: @accounts }] }
 }
 
+fn given_to(families: [Family], people: [Size]) -> List<Family> {
+  List.filled_by(families.size, index => families[index].given_to(people[index]))
+}
+
 fn revise(families: [Family], goals: [Goal], effort: Int = max_effort) -> List<Size> {
   assign(families, goals, effort, is_revision: true)
 }
@@ -295,7 +299,7 @@ test "revising what hasn't changed seldom stirs it up, though the targets can't 
     target = families.sum(one => one.workload) / 24
     goals = List.filled(30, Goal { target, tolerance_percent: 10 })
     first = assign(families, goals)
-    revised = revise(List.filled_by(600, index => families[index].given_to(first[index])), goals)
+    revised = revise(given_to(families, first), goals)
     expect miss_of(families, goals, revised) <= miss_of(families, goals, first)
     changed = List.filled_by(600, index => revised[index] != first[index]).count(it => it)
     if changed <= handful { continue }
@@ -313,4 +317,25 @@ test "revising what hasn't changed seldom stirs it up, though the targets can't 
   }
 
   expect stirred <= 1
+}
+
+type Weight = Int where 1 <= it <= 1_000
+
+test "with any effort, if a new proposal meets every target, so does a revision" (
+  accounts: List<(Weight, Person, Person)>,
+  leavers: List<(Small, Person)>,
+  tolerance_percent: Small,
+  effort: Effort,
+) {
+  var families = accounts.map(((weight, owner, _)) => family(weight, owner, [0, 1, 2]))
+  var earlier = accounts.map(((_, _, person)) => Size(person))
+  goals = loads_of(families, exact([0, 0, 0]), accounts.map(((_, owner, _)) => Size(owner)))
+    .map(target => Goal { target, tolerance_percent })
+  for (workload, person) in leavers {
+    families.push(family(workload, none, [0, 1, 2]))
+    earlier.push(person)
+  }
+
+  if not meets_targets(families, goals, assign(families, goals, effort)) { return }
+  expect meets_targets(families, goals, revise(given_to(families, earlier), goals, effort))
 }

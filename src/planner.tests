@@ -269,3 +269,21 @@ test "deals, pins, regions and families bind a revision, whatever the earlier ow
     expect allowed_owners(inputs, id).has(owner) and owner == owners[top_of(inputs.book, id)]
   }
 }
+
+fn meets_every_target(inputs: Inputs, owners: Owners) -> Bool { miss_of(inputs, owners) == Miss {} }
+
+test "if a new proposal meets every target, so does a revision, whatever the earlier owners" (
+  drawn: Drawn,
+  tolerance: Small,
+  picks: [samples.Who; 8],
+) {
+  // The targets are what one proposal gives, so that another usually meets them.
+  var inputs = drawn.with_tolerances([tolerance / 4; 4]), moved_to = Owners()
+  for index, id in inputs.book.keys() { moved_to[id] = picks[index % 8].name }
+  for load in report.report_on(inputs, propose(inputs)).workloads {
+    inputs.roster[load.representative].target = load.proposed
+  }
+
+  if not meets_every_target(inputs, propose(inputs)) { return }
+  expect meets_every_target(inputs, propose(inputs, Earlier { proposal: "p", moved_to }))
+}
