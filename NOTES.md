@@ -16,6 +16,7 @@
 13. A transfer changes nothing but ownership, and a refused one changes nothing at all.
 14. If an account was transferred after a proposal was made, no revision of that proposal moves it without listing the change.
 15. No proposal can be accepted once another has been accepted since it was made.
+16. If a new proposal from the same data would meet every target, so does a revision.
 
 ## Other rules
 - A deal is near closing if it's expected within 30 days of today in UTC, or is overdue.

@@ -36,6 +36,7 @@ pub fn assign(
   effort: Int = max_effort,
   is_revision: Bool = false,
 ) -> List<Size> {
+  decreases if is_revision { 1 } else { 0 }
   claim result.size == families.size
   claim every index, family in families { family.allows(result[index]) }
   claim if may_all_stay(families) and earlier_owners_meet(families, goals) {
@@ -45,6 +46,12 @@ pub fn assign(
   var search = Search(families, goals, effort)
   if search.is_settled() { return search.holders }
   if is_revision { search.improve_revision(effort) } else { search.improve_afresh(effort) }
+
+  // Starting from the earlier owners can lead to a dead end that a new proposal wouldn't meet.
+  if is_revision and not search.meets_targets() {
+    search.learn_from(assign(families.map(family => family.afresh()), goals, effort), effort)
+  }
+
   search.holders
 }
 
@@ -81,6 +88,12 @@ fn Family.may_go_to(self, person: Size) -> Bool {
 
 fn Family.is_barred_to(self, person: Size) -> Bool {
   @keep_only.has(person) and not @is_at_home_with(person)
+}
+
+// The family as a new proposal sees it.
+fn Family.afresh(self) -> Family {
+  owner = @owner else return Family { ..self, earlier: [] }
+  Family { ..self, earlier: [Share { person: owner, accounts: @accounts }] }
 }
 
 // How many accounts have changed owner if `person` has this family.
@@ -208,12 +221,17 @@ fn Search.new(families: [Family], goals: [Goal], effort: Int) -> Search {
   search
 }
 
-// Whether every target is met with no account changed, which can't be bettered.
-fn Search.is_settled(self) -> Bool {
+fn Search.meets_targets(self) -> Bool {
   for person, goal in @goals {
     if goal.miss(@loads[person]) > 0 { return false }
   }
 
+  true
+}
+
+// Whether every target is met with no account changed, which can't be bettered.
+fn Search.is_settled(self) -> Bool {
+  if not @meets_targets() { return false }
   for index, family in @families {
     if family.kept_with(@holders[index]) != family.accounts { return false }
   }
@@ -430,7 +448,7 @@ fn Search.improve_afresh(edit self, effort: Int) {
   @make_single_moves()
   var spread = copy self
   @make_double_moves(@everyone())
-  if @score().cost == 0 { return }
+  if @meets_targets() { return }
 
   spread.spread_work(effort)
   spread.make_double_moves(@everyone())
@@ -453,7 +471,7 @@ fn Search.improve_revision(edit self, effort: Int) {
   wider.make_double_moves(@everyone())
   wider.undo_needless_changes()
   if wider.outweighs(self, allowance) { self = wider }
-  if @score().cost == 0 { return }
+  if @meets_targets() { return }
 
   spread.spread_work(effort)
   spread.effort_left /= 2  // This answer is seldom kept.
@@ -489,4 +507,59 @@ fn Search.outweighs(self, other: Search, allowance: Int) -> Bool {
 
   is_modest = @score().changed - other.score().changed <= allowance
   @score() < other.score() and (is_modest or 2 * after <= before)
+}
+
+// If the holders in `model` meet every target, this meets them too, with few changes. It tries
+// both copying all of the model and copying as little as it can, and keeps the better.
+fn Search.learn_from(edit self, model: [Size], effort: Int) {
+  proved require @may_copy(model)
+
+  var whole = copy self
+  whole.copy_from(model, _ => true)
+  if not whole.meets_targets() { return }
+  whole.improve_near_changes(effort / 8)
+
+  @copy_until_met(model, effort / 4)
+  @improve_near_changes(effort / 8)
+  if whole.score() < @score() { self = whole }
+}
+
+spec fn Search.may_copy(self, model: [Size]) -> Bool {
+  model.size == @families.size and every index, to in model { @families[index].allows(to) }
+}
+
+// Gives the chosen people just the families that they have in `model`.
+fn Search.copy_from(edit self, model: [Size], is_chosen: fn(Size) -> Bool) {
+  proved require @may_copy(model)
+
+  for index, to in model {
+    if is_chosen(@holders[index]) or is_chosen(to) { @move(index, to) }
+  }
+}
+
+// Copies what the model gives to those who miss their targets. That may put others off theirs, who
+// are copied in turn unless a search can mend it. Whoever has been copied stays as in the model,
+// which meets every target, so this ends.
+fn Search.copy_until_met(edit self, model: [Size], effort: Int) {
+  proved require @may_copy(model)
+
+  var effort_left = effort
+  while not @meets_targets() {
+    misses = @everyone().map(person => @cost_of(person) > 0)
+    @copy_from(model, person => misses[person])
+    if effort_left <= 0 { continue }
+
+    var mended = copy self
+    mended.improve_near_changes(effort_left)
+    effort_left = mended.effort_left
+    if mended.meets_targets() { self = mended }
+  }
+}
+
+// Searches just near the changes, and never adds to the cost.
+fn Search.improve_near_changes(edit self, effort: Int) {
+  @effort_left = effort
+  @make_single_moves()
+  @make_double_moves(@disturbed())
+  @undo_needless_changes()
 }

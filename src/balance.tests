@@ -301,7 +301,7 @@ test "revising what hasn't changed seldom stirs it up, though the targets can't 
     first = assign(families, goals)
     revised = revise(given_to(families, first), goals)
     expect miss_of(families, goals, revised) <= miss_of(families, goals, first)
-    changed = List.filled_by(600, index => revised[index] != first[index]).count(it => it)
+    changed = changes_between(first, revised)
     if changed <= handful { continue }
 
     // That's only allowed if it halves the miss of the people whom it affects.
@@ -338,4 +338,46 @@ test "with any effort, if a new proposal meets every target, so does a revision"
 
   if not meets_targets(families, goals, assign(families, goals, effort)) { return }
   expect meets_targets(families, goals, revise(given_to(families, earlier), goals, effort))
+}
+
+// Forty people are in regions of four, and some accounts are very large. The holders that are
+// returned meet every target, though a fifth of the small accounts have other owners now.
+fn uneven_company(edit rng: random.Rng) -> (List<Family>, List<Goal>, List<Size>) {
+  holders = List.filled_by(400, _ => Size(rng.below(40)))
+  families = holders.map(holder => {
+    workload = 1 + rng.below(if rng.below(25) == 0 { 4_000 } else { 60 })
+    choices = first_people(40).filter(person => person / 4 == holder / 4)
+    is_misplaced = workload <= 60 and rng.below(5) == 0
+    family(workload, if is_misplaced { choices[rng.below(4)] } else { holder }, choices)
+  })
+
+  loads = loads_of(families, exact(List.filled(40, 0)), holders)
+  (families, loads.map(target => Goal { target, tolerance_percent: 2 }), holders)
+}
+
+fn changes_between(earlier: [Size], later: [Size]) -> Int {
+  List.filled_by(earlier.size, index => earlier[index] != later[index]).count(it => it)
+}
+
+test "once a large account's pin is withdrawn, a revision meets the targets with few changes" {
+  set_time_limit(120s)
+  var rng = random.new(1), changes = 0, changes_to_undo = 0, changes_afresh = 0
+  for _ in 0..40 {
+    (families, goals, reviewed) = uneven_company(edit rng)
+    afresh = assign(families, goals)
+    if not meets_targets(families, goals, afresh) { continue }
+
+    var pinned = given_to(families, reviewed)
+    largest = families.find_max_by(one => one.workload) else panic("there are families")
+    pinned[largest].choices = Frozen.of([Size(reviewed[largest] ^ 1)])
+    earlier = revise(pinned, goals)
+
+    revised = revise(given_to(families, earlier), goals)
+    expect meets_targets(families, goals, revised)
+    changes += changes_between(earlier, revised)
+    changes_to_undo += changes_between(earlier, reviewed)
+    changes_afresh += changes_between(earlier, afresh)
+  }
+
+  expect changes <= changes_to_undo and 4 * changes <= changes_afresh
 }
