@@ -414,17 +414,20 @@ fn Search.cost_of_double(self, incoming: Size, outgoing: Size, to: Size) -> i128
   cost_at_ends + @cost_of_adding(middle, taken.workload - given.workload)
 }
 
+fn Search.make_one_double_move_each(edit self, middles: [Size]) {
+  for middle in middles {
+    double = @best_double_move(middle) else continue
+    @move(double.incoming, middle)
+    @move(double.outgoing, double.to)
+  }
+}
+
 // Makes swaps and relays through these people, and any single moves that they lead to, until none
 // helps.
 fn Search.make_double_moves(edit self, middles: [Size]) {
   while @effort_left > 0 {
     before = @score()
-    for middle in middles {
-      double = @best_double_move(middle) else continue
-      @move(double.incoming, middle)
-      @move(double.outgoing, double.to)
-    }
-
+    @make_one_double_move_each(middles)
     @make_single_moves()
     if @score() == before { return }
   }
@@ -517,10 +520,10 @@ fn Search.learn_from(edit self, model: [Size], effort: Int) {
   var whole = copy self
   whole.copy_from(model, _ => true)
   if not whole.meets_targets() { return }
-  whole.improve_near_changes(effort / 8)
+  whole.undo_changes_in_pairs(effort / 8)
 
   @copy_until_met(model, effort / 4)
-  @improve_near_changes(effort / 8)
+  @undo_changes_in_pairs(effort / 8)
   if whole.score() < @score() { self = whole }
 }
 
@@ -543,23 +546,27 @@ fn Search.copy_from(edit self, model: [Size], is_chosen: fn(Size) -> Bool) {
 fn Search.copy_until_met(edit self, model: [Size], effort: Int) {
   proved require @may_copy(model)
 
-  var effort_left = effort
+  @effort_left = effort
   while not @meets_targets() {
     misses = @everyone().map(person => @cost_of(person) > 0)
     @copy_from(model, person => misses[person])
-    if effort_left <= 0 { continue }
+    if @meets_targets() or @effort_left <= 0 { continue }
 
     var mended = copy self
-    mended.improve_near_changes(effort_left)
-    effort_left = mended.effort_left
+    mended.make_single_moves()
+    mended.make_double_moves(mended.disturbed())
+    @effort_left = mended.effort_left
     if mended.meets_targets() { self = mended }
   }
 }
 
-// Searches just near the changes, and never adds to the cost.
-fn Search.improve_near_changes(edit self, effort: Int) {
+// Like `undo_needless_changes`, but it also makes swaps and relays while its effort lasts.
+fn Search.undo_changes_in_pairs(edit self, effort: Int) {
   @effort_left = effort
-  @make_single_moves()
-  @make_double_moves(@disturbed())
-  @undo_needless_changes()
+  loop {
+    @undo_needless_changes()
+    before = @score()
+    if @effort_left > 0 { @make_one_double_move_each(@disturbed()) }
+    if @score() == before { return }
+  }
 }
