@@ -516,6 +516,7 @@ fn Search.outweighs(self, other: Search, allowance: Int) -> Bool {
 // both copying all of the model and copying as little as it can, and keeps the better.
 fn Search.learn_from(edit self, model: [Size], effort: Int) {
   proved require @may_copy(model)
+  claim identical(@families, old @families)
 
   var whole = copy self
   whole.copy_from(model, _ => true)
@@ -545,6 +546,7 @@ fn Search.copy_from(edit self, model: [Size], is_chosen: fn(Size) -> Bool) {
 // which meets every target, so this ends.
 fn Search.copy_until_met(edit self, model: [Size], effort: Int) {
   proved require @may_copy(model)
+  claim identical(@families, old @families)
 
   @effort_left = effort
   while not @meets_targets() {
