@@ -27,7 +27,7 @@
 - If pins on one family disagree, all of them are reported, and the family goes to whichever eligible pinned person suits the targets best.
 - A pin has to name someone on the roster. If a later roster drops them, the pin is reported and not followed.
 - A family in a region that nobody covers stays with its owner, unless it's pinned or the owner is leaving. It's listed in `outside_region`, as is one that a deal holds with someone who no longer covers it. That list needs no acknowledgement.
-- Meeting targets comes before moving few accounts. If they can't all be met, the miss is shared among those who could take the work, in steps of 5% of each person's own target, however small that is. That can put someone just off their target to relieve someone who is far off theirs, even if it leaves fewer people on target.
+- Meeting targets comes before moving few accounts. If they can't all be met, the miss is shared among those who could take the work, in steps of 5% of each person's own target, however small that is. For a target of 100 or more, a step ends at a whole unit of work. Sharing can put someone just off their target to relieve someone who is far off theirs, even if it leaves fewer people on target.
 - Someone whose target is 0 gets a family only if they own it already, are an earlier owner of any of its accounts in a revision, are named by a pin on it, or nobody with a larger target may have it. This doesn't limit a transfer or an acquisition.
 - A miss of a target of 0 is worse than any other, so that person hands over all the work that someone with a larger target may take. People whose targets are 0 share the rest evenly.
 - In a revision, changing few accounts from their earlier owners comes after the targets and before moving few. So withdrawing a pin needn't undo its move, and nothing changes for the targets' sake unless that lessens the miss.

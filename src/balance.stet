@@ -128,7 +128,16 @@ fn Goal.cost(self, load: Int, step: Int) -> i128 {
   if @target == 0 { return i128(miss) * i128(steepest + miss) }
   step_size = step * @target
   whole_steps = miss / step_size
-  i128(whole_steps + 1) * i128(2 * miss - step_size * whole_steps)
+  cost = i128(whole_steps + 1) * i128(2 * miss - step_size * whole_steps)
+
+  // Where a step is several units, a tolerance or a step that ends partway through one would let
+  // many moves each save a trifle. So it's rounded up to what a whole unit costs in the first step.
+  // That's slow in an i128, and makes no odds to a cost that needs one.
+  if step == usual_step and @target >= 100 and u64.of(cost) is some(small) {
+    return i128((small - 1) / 400 + 1) * 400
+  }
+
+  cost
 }
 
 // What some moves would add to the cost, to the number of accounts that aren't with their earlier

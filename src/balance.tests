@@ -288,7 +288,7 @@ test "a revision sends work across several regions, even if someone else's targe
 // work.
 test "revising what hasn't changed seldom stirs it up, though the targets can't be met" {
   set_time_limit(120s)
-  var rng = random.new(1), stirred = 0
+  var rng = random.new(1), changes = List<Int>()
   for _ in 0..8 {
     families = List.filled_by(600, _ => {
       region = min(rng.below(30), rng.below(60))
@@ -301,22 +301,10 @@ test "revising what hasn't changed seldom stirs it up, though the targets can't 
     first = assign(families, goals)
     revised = revise(given_to(families, first), goals)
     expect miss_of(families, goals, revised) <= miss_of(families, goals, first)
-    changed = changes_between(first, revised)
-    if changed <= handful { continue }
-
-    // That's only allowed if it halves the miss of the people whom it affects.
-    stirred += 1
-    (was, now) = (loads_of(families, goals, first), loads_of(families, goals, revised))
-    var before = Miss {}, after = Miss {}
-    for person in first_people(30).filter(one => was[one] != now[one]) {
-      before.add(was[person], target, 10)
-      after.add(now[person], target, 10)
-    }
-
-    expect 2 * after.in_steps <= before.in_steps
+    changes.push(changes_between(first, revised))
   }
 
-  expect stirred <= 1
+  expect changes.all(count => count <= handful)
 }
 
 type Weight = Int where 1 <= it <= 1_000

@@ -108,6 +108,18 @@ test "small targets share too much work as large ones do" {
   expect moves_in(inputs, owners) == 1 and count_of(owners, "bo") == 3
 }
 
+test "large targets share a miss in steps of 5% too, to within a unit" {
+  people: [(Id, Int, Int); 2] = [("ann", 500, 119), ("bo", 0, 100)]
+  (small, large) = (propose(equal_accounts(people)), propose(equal_accounts(people, scale: 100)))
+  expect (count_of(small, "bo") - count_of(large, "bo")).abs() <= 1
+}
+
+test "nobody is taken off a large target to save a fraction of a unit" {
+  // The most that meets either target is 115.5.
+  inputs = equal_accounts([("ann", 117, 105), ("bo", 115, 105)])
+  expect moves_in(inputs, propose(inputs)) == 0
+}
+
 fn miss_of(inputs: Inputs, owners: Owners) -> Miss {
   var miss = Miss {}
   for who, one in inputs.roster {
@@ -143,14 +155,15 @@ test "no family could go to someone else and lessen the miss, in steps of 5% of 
   }
 }
 
-type Scale = Int where 2 <= it <= 1_000
+// With these, no tolerance or step of a large target ends partway through a unit.
+type Hundreds = Int where 1 <= it <= 200
 
-test "a proposal is the same in whatever unit work is counted" (
+test "a proposal for small targets is the same as for large ones, in a smaller unit" (
   drawn: Drawn,
   tolerances: [roster.Percent; 4],
-  scale: Scale,
+  hundreds: Hundreds,
 ) {
-  inputs = drawn.with_tolerances(tolerances)
+  (inputs, scale) = (drawn.with_tolerances(tolerances), 100 * hundreds)
   var scaled = copy inputs
   for id in inputs.book.keys() { scaled.book[id].workload *= scale }
   for who in inputs.roster.keys() { scaled.roster[who].target *= scale }
