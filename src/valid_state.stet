@@ -125,7 +125,7 @@ spec fn State.are_leavers(self, people: [Text]) -> Bool {
     }
 }
 
-proof fn a_current_proposal_names_the_leavers(state: State, id: Text) {
+pub proof fn a_current_proposal_names_the_leavers(state: State, id: Text) {
   claim if state.is_valid()
       and state.proposals.row(id) is some(proposal)
       and proposal.revision == state.revision {
