@@ -1,9 +1,7 @@
 // These tests run the real server on a simulated network, disk and clock. Each begins on
 // 2027-03-01.
-import format
 import json { Json }
 import tasks
-import time
 import server/access_test { Customer }
 import server/request_search
 import server/scenarios { Reply, TestClient, anonymous, as_user, kill, move_clock, day, start }
@@ -11,31 +9,16 @@ import server/two_worlds
 import ./book { Account, Book }
 import ./pins { Pin }
 import ./planner { Inputs }
-import ./samples { Drawn, DrawnPerson, in_days, Small, Who }
+import ./samples { Drawn, DrawnPerson, in_days, Small, top_of, Who }
+import ./scenes/replies {
+  ShownAccount, ShownChange, ShownHandovers, ShownLoad, ShownMove, ShownMoves, ShownProposal,
+}
+import ./scenes/team {
+  add_user, hire, hire_team, is_conflict, log_in, one_leaver, People, Person, pin, row, Team,
+  with_server,
+}
 
 with scenarios
-
-fn with_server(scene: fn()) {
-  scenarios.run(main, settings: ["ADMIN_NAME=admin", "ADMIN_PASSWORD=admin password"], scene)
-}
-
-fn log_in(name: Str) -> TestClient {
-  as_user(name)
-    .with_login(anonymous().post("/login", "name={name}&password={name}+password", :form))
-}
-
-fn add_user(admin: TestClient, name: Str, role: Str) -> Reply {
-  var user = json.object().put("name", name).put("password", "{name} password").put("role", role)
-  if role == "representative" { user = user.put("roster_id", name) }
-  admin.post("/users", user.finish())
-}
-
-data Team { admin: TestClient, analyst: TestClient, manager: TestClient, director: TestClient }
-
-fn hire(admin: TestClient, name: Str, role: Str) -> TestClient {
-  expect add_user(admin, name, role).status() == 201
-  log_in(name)
-}
 
 // Ann has a workload of 60, half of it in Acme's family. Bo has 20, and Cy has 10.
 const first_upload = """
@@ -58,53 +41,12 @@ const new_roster = """
   ]}
   """
 
-// Adds a user in each role.
-fn hire_team() -> Team {
-  admin = log_in("admin")
-  Team {
-    admin,
-    analyst: hire(admin, "alma", "analyst"),
-    manager: hire(admin, "max", "manager"),
-    director: hire(admin, "dana", "director"),
-  }
-}
-
 // Hires a team, which uploads the accounts and the roster above.
 fn set_up() -> Team {
   team = hire_team()
   expect team.analyst.post("/accounts", first_upload).int_at("added") == 6
   expect team.analyst.put("/roster", new_roster).status() == 204
   team
-}
-
-fn Team.owner_of(self, id: Str) -> Text { @analyst.get("/accounts/{id}").text_at("owner") }
-
-fn pin(manager: TestClient, account: Str, representative: Str) -> Reply {
-  manager.put(
-    "/accounts/{account}/pin",
-    json.object().put("representative", representative).finish(),
-  )
-}
-
-// Makes a proposal, and returns its path.
-fn Team.propose(self) -> Text { "/proposals/{@analyst.post("/proposals", "").text_at("id")}" }
-
-// With the roster above, Cy's leaving is all that there is to acknowledge.
-const one_leaver = `{"leaving":1}`
-
-fn Team.accept(self, path: Str, warnings: Str = one_leaver) -> Reply {
-  @director.post("{path}/accept", warnings)
-}
-
-// Acknowledges whatever the proposal warns of.
-fn Team.accept_as_shown(self, path: Str) -> Reply {
-  shown = @director.get(path)
-  var warnings = json.object()
-  for kind in ["pin_conflicts", "unmet_targets", "leaving"] {
-    warnings = warnings.put(kind, shown.int_at("{kind}.size"))
-  }
-
-  @accept(path, warnings.finish())
 }
 
 // ---- Users
@@ -551,25 +493,6 @@ fn Team.reshuffle_with_cog_at(self, representative: Str) -> Reply {
 // ---- Slips in an upload or a roster
 // Ann owns Acme (20), its subsidiary Labs (10), and Bolt (30), whose deal closes in 10 days.
 
-// `more` is any other members of the row, such as `"parent":null`.
-fn row(id: Str, workload: Int, more: [Text] = []) -> Text {
-  rest = more.map(member => ",{member}").join("")
-  "\{\"id\":\"{id}\",\"name\":\"{id}\",\"region\":\"w\",\"workload\":{workload}{rest}}"
-}
-
-fn Team.send_rows(self, rows: [Text]) -> Reply {
-  @analyst.post("/accounts", "\{\"accounts\":[{rows.join(",")}]}")
-}
-
-fn Team.set_targets(self, targets: [(Str, Int)]) {
-  representatives = targets.map(((id, target)) => Person { id, name: id, regions: ["w"], target })
-  expect @analyst.put("/roster", json.encode(People { representatives })).status() == 204
-}
-
-fn Team.acquire(self, id: Str, parent: Str) -> Reply {
-  @director.put("/accounts/{id}/parent", json.object().put("parent", parent).finish())
-}
-
 fn set_up_anns_accounts() -> Team {
   team = hire_team()
   expect team.send_rows([
@@ -579,20 +502,6 @@ fn set_up_anns_accounts() -> Team {
   ]).status() == 200
 
   team
-}
-
-data ShownAccount is Json { owner: Text, parent: Text? = none, deal_closes: time.Date? = none }
-
-fn Team.shown(self, id: Str) -> ShownAccount {
-  json.decode<ShownAccount>(@analyst.get("/accounts/{id}").body)
-}
-
-fn Team.moves_of(self, path: Str) -> List<ShownMove> {
-  json.decode<ShownMoves>(@director.get("{path}/moves").body).moves
-}
-
-fn is_conflict(reply: Reply, code: Str) -> Bool {
-  reply.status() == 409 and reply.text_at("error") == code
 }
 
 const acme_and_labs_to_bo: List<ShownMove> = [
@@ -745,42 +654,6 @@ fn set_up_review() -> (Team, Text) {
 }
 
 const reviewed_moves = "acme to bo, cog to ann, dyn to bo, labs to bo"
-
-fn Team.moves_in_short(self, path: Str) -> Text {
-  @moves_of(path).map(move => "{move.account} to {move.to}").join(", ")
-}
-
-fn Team.try_revising(self, path: Str) -> Reply { @manager.post("{path}/revisions", "") }
-
-// Returns the revision's path.
-fn Team.revise(self, path: Str) -> Text {
-  reply = @try_revising(path)
-  expect reply.status() == 201 and "/proposals/{reply.text_at("revises")}" == path
-  "/proposals/{reply.text_at("id")}"
-}
-
-data ShownChange { account: Text, owner: Text, was: Text, now: Text, reason: Text }
-data ShownChanges is Json { changes: List<ShownChange> }
-
-fn Team.changes_of(self, path: Str, query: Str = "") -> List<ShownChange> {
-  json.decode<ShownChanges>(@analyst.get("{path}/changes{query}").body).changes
-}
-
-fn Team.changes_in_short(self, path: Str) -> List<Text> {
-  shown = @changes_of(path)
-  expect @director.get(path).int_at("changed_accounts") == shown.size
-  shown.map(one => "{one.account} {one.was} {one.now} {one.reason}")
-}
-
-// Pins the account, makes a proposal, withdraws the pin, and returns the proposal's path.
-fn Team.propose_under_pin(self, id: Str, representative: Str) -> Text {
-  expect pin(@manager, id, representative).status() == 204
-  path = @propose()
-  expect @manager.delete("/accounts/{id}/pin").status() == 204
-  path
-}
-
-fn Team.proposal_count(self) -> Int { @director.get("/proposals").int_at("proposals.size") }
 
 test "a revision keeps the moves that were reviewed, where a new proposal starts afresh" {
   with_server(() => {
@@ -1032,16 +905,6 @@ fn set_up_transfers() -> Team {
   team
 }
 
-fn Team.transfer(self, id: Str, owner: Str) -> Reply {
-  @director.put("/accounts/{id}/owner", json.object().put("owner", owner).finish())
-}
-
-fn Team.accounts_of(self, owner: Str) -> List<Text> {
-  json.decode<Rows>(@analyst.get("/accounts?owner={owner}").body).accounts.map(one => one.id)
-}
-
-fn Team.status_of(self, path: Str) -> Text { @director.get(path).text_at("status") }
-
 test "the director transfers an account at once, and it outlasts a restart" {
   with_server(() => {
     team = set_up_transfers()
@@ -1277,70 +1140,6 @@ test "whatever fails, a transfer is saved whole or not at all, and its repeat un
 
 // ---- Generated companies
 // The proofs stop at the routes, so this judges a reshuffle by its replies alone.
-
-data ShownRow { id: Text, account: format.Flat<Account> }
-data Rows is Json { accounts: List<ShownRow> }
-data Person { id: Text, name: Text, regions: List<Text>, target: Int }
-data People is Json { representatives: List<Person> }
-data ShownMove { account: Text, from: Text, to: Text }
-data ShownMoves is Json { moves: List<ShownMove> }
-data ShownLoad { representative: Text, proposed: Int }
-data ShownConflict { pin: Pin }
-data ShownHandover { representative: Text, hands_over: List<ShownMove>, takes_on: List<ShownMove> }
-data ShownHandovers is Json { handovers: List<ShownHandover> }
-
-data ShownProposal is Json {
-  id: Text,
-  moved_accounts: Int,
-  pin_conflicts: List<ShownConflict>,
-  unmet_targets: List<ShownLoad>,
-  leaving: List<Text>,
-  workloads: List<ShownLoad>,
-}
-
-fn rows_of(stored: Book) -> List<ShownRow> {
-  stored.map((id, account) => ShownRow { id, account: format.Flat(account) })
-}
-
-fn Team.stored(self) -> Book {
-  rows = json.decode<Rows>(@analyst.get("/accounts").body).accounts
-  stored = Map.of(rows, one => (one.id, one.account.value))
-  expect rows.map(one => one.id) == stored.keys().sorted()
-  stored
-}
-
-fn Team.upload_accounts(self, uploaded: Book) {
-  expect @analyst.post("/accounts", json.encode(Rows { accounts: rows_of(uploaded) })).status()
-    == 200
-}
-
-// Returns the pins that stand, since a manager has one on an account, and only to someone listed.
-fn Team.upload(self, company: Inputs) -> List<Pin> {
-  @upload_accounts(company.book)
-  representatives = company.roster.map((id, one) => {
-    Person {
-      id,
-      name: one.name,
-      regions: one.regions.map(region => copy region),
-      target: one.target,
-    }
-  })
-
-  expect @analyst.put("/roster", json.encode(People { representatives })).status() == 204
-  var standing = Map<Text, Pin>()
-  for one in company.pins {
-    is_listed = company.roster.has(one.representative)
-    expect pin(@manager, one.account, one.representative).status()
-      == if is_listed { 204 } else { 409 }
-    if is_listed { standing[one.account] = one }
-  }
-
-  standing.values()
-}
-
-fn top_of(stored: Book, id: Str) -> Text {
-  if stored[id].parent is some(parent) { top_of(stored, parent) } else { id }
-}
 
 fn expect_true_report(shown: ShownProposal, company: Inputs, pins: [Pin], after: Book) {
   owners = company.book.values().map(account => "{account.owner}")

@@ -1,4 +1,4 @@
-import ./samples { account, company, Drawn, person, pin }
+import ./samples { account, company, Drawn, person, pin, top_of }
 
 fn planned(inputs: Inputs) -> Report { report_on(inputs, planner.propose(inputs)) }
 
@@ -31,10 +31,6 @@ test "targets that are missed either way are reported, with leavers and regions"
   expect report.unmet_targets.map(load => load.representative) == ["ann", "cy"]
   expect report.workloads.map(load => (load.current, load.proposed)) == [(10, 10), (0, 10), (0, 0)]
   expect report.leaving == ["di"] and report.outside_region == ["deal"]
-}
-
-fn top_of(book: Book, id: Str) -> Text {
-  if book[id].parent is some(parent) { top_of(book, parent) } else { id }
 }
 
 test "a pin is reported just if it's not followed or has a rival" (drawn: Drawn) {
