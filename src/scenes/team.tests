@@ -1,13 +1,14 @@
 // The scenes in this folder run the real server on a simulated network, disk and clock, and each
 // begins on 2027-03-01. This file has the users who call it, and the requests that they make.
-import format
 import json { Json }
+import time
 import server/scenarios { Reply, TestClient, anonymous, as_user }
 import ../book { Book }
 import ../main
 import ../pins { Pin }
 import ../planner { Inputs }
-import ./replies { Rows, ShownAccount, ShownChange, ShownChanges, ShownMove, ShownMoves, ShownRow }
+import ../samples { in_days }
+import ./replies { Rows, ShownAccount, ShownChange, ShownChanges, ShownMove, ShownMoves }
 
 pub fn with_server(scene: fn()) {
   scenarios.run(main.main, settings: ["ADMIN_NAME=admin", "ADMIN_PASSWORD=admin password"], scene)
@@ -50,24 +51,53 @@ pub fn hire_team() -> Team {
 
 // ---- Accounts
 
-// `more` is any other members of the row, such as `"parent":null`.
-pub fn row(id: Str, workload: Int, more: [Text] = []) -> Text {
-  rest = more.map(member => ",{member}").join("")
-  "\{\"id\":\"{id}\",\"name\":\"{id}\",\"region\":\"w\",\"workload\":{workload}{rest}}"
+// One account in an upload. A field that's none is left out, and `some(none)` is sent as null.
+pub data Row {
+  id: Text,
+  name: Text,
+  region: Text,
+  workload: Int,
+  owner: Text?,
+  parent: Text??,
+  deal_closes: time.Date??,
 }
 
-pub fn Team.send_rows(self, rows: [Text]) -> Reply {
-  @analyst.post("/accounts", "\{\"accounts\":[{rows.join(",")}]}")
+data Upload is Json { accounts: List<Row> }
+
+// `closes_in` is the number of days from the start of the scene until its deal closes.
+pub fn row(
+  id: Str,
+  workload: Int,
+  owner: Text? = none,
+  parent: Text? = none,
+  closes_in: Int? = none,
+  region: Str = "w",
+  name: Str? = none,
+) -> Row {
+  Row {
+    id,
+    name: name else id,
+    region,
+    workload,
+    owner,
+    parent: parent.map(stated => some(stated)),
+    deal_closes: closes_in.map(days => some(in_days(days))),
+  }
 }
 
-fn rows_of(stored: Book) -> List<ShownRow> {
-  stored.map((id, account) => ShownRow { id, account: format.Flat(account) })
+pub fn rows_of(accounts: Book) -> List<Row> {
+  accounts.map((id, one) => Row {
+    ..row(id, one.workload, one.owner, one.parent, region: one.region, name: one.name),
+    deal_closes: one.deal_closes.map(date => some(date)),
+  })
 }
 
-pub fn Team.upload_accounts(self, uploaded: Book) {
-  expect @analyst.post("/accounts", json.encode(Rows { accounts: rows_of(uploaded) })).status()
-    == 200
+pub fn upload(analyst: TestClient, rows: [Row]) -> Reply {
+  analyst.post("/accounts", json.encode(Upload { accounts: copy rows }))
 }
+
+expect json.encode(Upload { accounts: [Row { ..row("a", 1), parent: some(none) }] })
+  == `{"accounts":[{"id":"a","name":"a","region":"w","workload":1,"parent":null}]}`
 
 pub fn Team.acquire(self, id: Str, parent: Str) -> Reply {
   @director.put("/accounts/{id}/parent", json.object().put("parent", parent).finish())
@@ -96,12 +126,31 @@ pub fn Team.stored(self) -> Book {
 
 // ---- The roster and pins
 
-pub data Person { id: Text, name: Text, regions: List<Text>, target: Int }
-pub data People is Json { representatives: List<Person> }
+pub data Person {
+  id: Text,
+  name: Text,
+  regions: List<Text>,
+  target: Int,
+  tolerance_percent: Int? = none,
+}
 
-pub fn Team.set_targets(self, targets: [(Str, Int)]) {
-  representatives = targets.map(((id, target)) => Person { id, name: id, regions: ["w"], target })
-  expect @analyst.put("/roster", json.encode(People { representatives })).status() == 204
+data People is Json { representatives: List<Person> }
+
+pub fn person(
+  id: Str,
+  target: Int,
+  regions: [Text] = ["w"],
+  tolerance_percent: Int? = none,
+) -> Person {
+  Person { id, name: id, regions: copy regions, target, tolerance_percent }
+}
+
+pub fn put_roster(analyst: TestClient, people: [Person]) -> Reply {
+  analyst.put("/roster", json.encode(People { representatives: copy people }))
+}
+
+pub fn Team.set_roster(self, people: [Person]) {
+  expect put_roster(@analyst, people).status() == 204
 }
 
 pub fn pin(manager: TestClient, account: Str, representative: Str) -> Reply {
@@ -111,19 +160,19 @@ pub fn pin(manager: TestClient, account: Str, representative: Str) -> Reply {
   )
 }
 
-// Returns the pins that stand, since a manager has one on an account, and only to someone listed.
-pub fn Team.upload(self, company: Inputs) -> List<Pin> {
-  @upload_accounts(company.book)
-  representatives = company.roster.map((id, one) => {
+// Sends a generated company's accounts, roster and pins. Returns the pins that stand, since a
+// manager has one on an account, and only to someone listed.
+pub fn Team.enter(self, company: Inputs) -> List<Pin> {
+  expect upload(@analyst, rows_of(company.book)).status() == 200
+  @set_roster(company.roster.map((id, one) => {
     Person {
       id,
       name: one.name,
       regions: one.regions.map(region => copy region),
       target: one.target,
     }
-  })
+  }))
 
-  expect @analyst.put("/roster", json.encode(People { representatives })).status() == 204
   var standing = Map<Text, Pin>()
   for one in company.pins {
     is_listed = company.roster.has(one.representative)
