@@ -5,7 +5,7 @@ import server/scenarios
 import ../book { Account, Book }
 import ../samples { in_days, Small }
 import ./companies { acme_and_labs_to_bo, first_upload, set_up, set_up_anns_accounts }
-import ./replies { ShownAccount, ShownLoad, ShownProposal }
+import ./replies { ShownAccount, ShownLoad }
 import ./team { is_conflict, person, Row, row, upload, with_server }
 
 with scenarios
@@ -58,7 +58,7 @@ test "after an upload of just workloads, a deal still stays and a family still t
 
     path = team.propose()
     expect team.moves_of(path) == acme_and_labs_to_bo
-    expect json.decode<ShownProposal>(team.director.get(path).body).unmet_targets == [
+    expect team.proposal(path).unmet_targets == [
       ShownLoad { representative: "ann", proposed: 30 },
       ShownLoad { representative: "bo", proposed: 31 },
     ]

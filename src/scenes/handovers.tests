@@ -1,8 +1,10 @@
 // The handover lists, and what a representative may see.
+import json
 import server/scenarios { Reply, anonymous }
 import server/two_worlds
 import ./companies { set_up }
-import ./team { hire, pin, Team, with_server }
+import ./replies { ShownHandover, ShownHandovers, ShownMove }
+import ./team { hire, hire_team, person, pin, row, Team, upload, with_server }
 
 with scenarios
 
@@ -40,6 +42,58 @@ test "a representative sees only their own handovers, once they're accepted" {
 
     spy = `{"name":"spy","password":"a long password","role":"manager","roster_id":"cy"}`
     expect team.admin.post("/users", spy).text_at("error") == "bad_roster_id"
+  })
+}
+
+// Cy leaves, and a first reshuffle gives his account "a" to Bo. Then Bo leaves, and a second gives
+// it to Ann. Returns their paths.
+fn Team.reshuffle_twice(self) -> (Text, Text) {
+  expect upload(@analyst, [row("a", 10, "cy"), row("b", 10, "ann")]).status() == 200
+  @set_roster([person("ann", 10), person("bo", 10)])
+  first = @propose()
+  expect @moves_in_short(first) == "a to bo" and @accept_as_shown(first).status() == 200
+
+  @set_roster([person("ann", 20)])
+  second = @propose()
+  expect @accept_as_shown(second).status() == 200
+  (first, second)
+}
+
+test "a representative has a list from each reshuffle that they were part of, newest first" {
+  with_server(() => {
+    team = hire_team()
+    (first, second) = team.reshuffle_twice()
+    bo = hire(team.admin, "bo", "representative").get("/me/handovers")
+    expect json.decode<ShownHandovers>(bo.body).handovers == [
+      ShownHandover {
+        representative: "bo",
+        hands_over: [ShownMove { account: "a", from: "bo", to: "ann" }],
+        takes_on: [],
+      },
+      ShownHandover {
+        representative: "bo",
+        hands_over: [],
+        takes_on: [ShownMove { account: "a", from: "cy", to: "bo" }],
+      },
+    ]
+    expect [0, 1].map(n => "/proposals/{bo.text_at("handovers.{n}.proposal")}") == [second, first]
+
+    cy = hire(team.admin, "cy", "representative").get("/me/handovers")
+    expect cy.int_at("handovers.size") == 1
+    expect "/proposals/{cy.text_at("handovers.0.proposal")}" == first
+  })
+}
+
+test "handover lists show an account as it was, even once it's edited or removed" {
+  with_server(() => {
+    team = hire_team()
+    (first, _) = team.reshuffle_twice()
+    lists = team.manager.get("{first}/handovers")
+    expect lists.status() == 200
+    expect upload(team.analyst, [row("a", 99, name: "Renamed")]).status() == 200
+    expect team.manager.get("{first}/handovers").body == lists.body
+    expect team.director.delete("/accounts/a").status() == 204
+    expect team.manager.get("{first}/handovers").body == lists.body
   })
 }
 

@@ -1,7 +1,10 @@
 // Making, listing and discarding proposals.
 import server/scenarios
 import ./companies { first_upload, new_roster, set_up }
-import ./team { hire, log_in, pin, put_roster, row, upload, with_server }
+import ./replies { ShownMove }
+import ./team {
+  hire, hire_team, is_conflict, log_in, person, pin, put_roster, row, Team, upload, with_server,
+}
 
 with scenarios
 
@@ -64,5 +67,82 @@ test "a proposal needs a roster, though not any accounts" {
     expect analyst.post("/proposals", "").text_at("error") == "no_roster"
     expect put_roster(analyst, new_roster()).status() == 204
     expect analyst.post("/proposals", "").int_at("unmet_targets.size") == 3
+  })
+}
+
+test "of two pins on an account that a deal holds, each is reported with its own cause" {
+  with_server(() => {
+    team = hire_team()
+    expect upload(team.analyst, [row("a", 10, "ann", closes_in: 10)]).status() == 200
+    team.set_roster([person("ann", 10), person("bo", 10)])
+    expect pin(team.manager, "a", "ann").status() == 204
+    expect pin(hire(team.admin, "mia", "manager"), "a", "bo").status() == 204
+
+    path = team.propose()
+    expect team.moves_of(path) == []
+    conflicts = team.proposal(path).pin_conflicts
+    expect conflicts.map(one => "{one.pin.representative} {one.cause} {one.owner}").sorted()
+      == ["ann pins_disagree ann", "bo deal_closing ann"]
+  })
+}
+
+test "ids and regions that differ in case are different" {
+  with_server(() => {
+    team = hire_team()
+    expect upload(team.analyst, [row("a", 10, "Ann", region: "W")]).status() == 200
+    team.set_roster([person("ann", 10)])
+
+    path = team.propose()
+    expect team.moves_of(path) == [ShownMove { account: "a", from: "Ann", to: "ann" }]
+    shown = team.proposal(path)
+    expect shown.leaving == ["Ann"] and shown.outside_region == ["a"] and shown.unmet_targets == []
+    expect team.analyst.get("/accounts/A").status() == 404
+  })
+}
+
+test "people whose targets are 0 share the work that nobody else may take" {
+  with_server(() => {
+    team = hire_team()
+    rows = ["e1", "e2", "e3", "e4"].map(id => row(id, 10, "cy", region: "e"))
+    expect upload(team.analyst, rows + [row("a", 10, "ann")]).status() == 200
+    team.set_roster([person("ann", 10), person("di", 0, ["e"]), person("ed", 0, ["e"])])
+
+    path = team.propose()
+    expect team.moves_of(path).map(move => move.to).sorted() == ["di", "di", "ed", "ed"]
+    expect team.proposal(path).unmet_targets.map(load => load.representative) == ["di", "ed"]
+  })
+}
+
+test "someone whose target is 0 hands over their work, even if that puts another off target" {
+  with_server(() => {
+    team = hire_team()
+    expect upload(team.analyst, [row("a", 10, "ann"), row("b", 5, "di")]).status() == 200
+    team.set_roster([person("ann", 10), person("di", 0)])
+
+    path = team.propose()
+    expect team.moves_in_short(path) == "b to ann"
+    expect team.proposal(path).unmet_targets.map(load => load.representative) == ["ann"]
+  })
+}
+
+fn Team.expect_no_room(self, earlier: Str) {
+  for reply in [@analyst.post("/proposals", ""), @try_revising(earlier)] {
+    expect is_conflict(reply, "conflict")
+    expect reply.text_at("message") == "There are 100 unaccepted proposals. Delete one first."
+  }
+}
+
+test "with 100 unaccepted proposals, accepting or discarding one makes room for just one more" {
+  with_server(() => {
+    team = set_up()
+    paths = List.filled_by(100, _ => team.propose())
+    team.expect_no_room(paths[0])
+
+    expect team.accept(paths[0]).status() == 200 and team.status_of(paths[1]) == "stale"
+    newest = team.propose()
+    team.expect_no_room(newest)
+
+    expect team.analyst.delete(paths[1]).status() == 204
+    team.expect_no_room(team.revise(newest))
   })
 }

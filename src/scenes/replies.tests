@@ -13,7 +13,7 @@ pub data ShownMoves is Json { moves: List<ShownMove> }
 pub data ShownChange { account: Text, owner: Text, was: Text, now: Text, reason: Text }
 pub data ShownChanges is Json { changes: List<ShownChange> }
 pub data ShownLoad { representative: Text, proposed: Int }
-pub data ShownConflict { pin: Pin }
+pub data ShownConflict { pin: Pin, cause: Text, owner: Text }
 
 pub data ShownHandover {
   representative: Text,
@@ -28,6 +28,7 @@ pub data ShownProposal is Json {
   moved_accounts: Int,
   pin_conflicts: List<ShownConflict>,
   unmet_targets: List<ShownLoad>,
+  outside_region: List<Text>,
   leaving: List<Text>,
   workloads: List<ShownLoad>,
 }

@@ -37,7 +37,7 @@ fn expect_true_report(shown: ShownProposal, company: Inputs, pins: [Pin], after:
 
 // Accepts the proposal, expecting it to keep the rules and to do what it shows.
 fn Team.carry_out(self, path: Str, company: Inputs, pins: [Pin]) {
-  shown = json.decode<ShownProposal>(@director.get(path).body)
+  shown = @proposal(path)
   moves = @moves_of(path)
   expect shown.moved_accounts == moves.size
 

@@ -3,7 +3,7 @@ import json
 import tasks
 import server/scenarios { kill, start }
 import ./companies { acme_and_labs_to_bo, reviewed_moves, set_up_review }
-import ./replies { ShownHandovers, ShownLoad, ShownMove, ShownProposal }
+import ./replies { ShownHandovers, ShownLoad, ShownMove }
 import ./team { hire, hire_team, is_conflict, Person, person, pin, row, upload, with_server }
 
 with scenarios
@@ -117,7 +117,7 @@ test "a revision leaves out a removed account, and its warnings have to be ackno
     revised = team.revise(path)
     expect team.changes_in_short(revised) == []
     expect team.moves_in_short(revised) == "acme to bo, cog to ann, labs to bo"
-    expect json.decode<ShownProposal>(team.director.get(revised).body).unmet_targets
+    expect team.proposal(revised).unmet_targets
       == [ShownLoad { representative: "bo", proposed: 30 }]
     expect is_conflict(team.accept(revised), "not_acknowledged")
     expect team.accept(revised, `{"leaving":1,"unmet_targets":1}`).status() == 200

@@ -8,7 +8,9 @@ import ../main
 import ../pins { Pin }
 import ../planner { Inputs }
 import ../samples { in_days }
-import ./replies { Rows, ShownAccount, ShownChange, ShownChanges, ShownMove, ShownMoves }
+import ./replies {
+  Rows, ShownAccount, ShownChange, ShownChanges, ShownMove, ShownMoves, ShownProposal,
+}
 
 pub fn with_server(scene: fn()) {
   scenarios.run(main.main, settings: ["ADMIN_NAME=admin", "ADMIN_PASSWORD=admin password"], scene)
@@ -198,6 +200,10 @@ pub fn Team.propose_under_pin(self, id: Str, representative: Str) -> Text {
 }
 
 pub fn Team.proposal_count(self) -> Int { @director.get("/proposals").int_at("proposals.size") }
+
+pub fn Team.proposal(self, path: Str) -> ShownProposal {
+  json.decode<ShownProposal>(@director.get(path).body)
+}
 
 pub fn Team.status_of(self, path: Str) -> Text { @director.get(path).text_at("status") }
 

@@ -43,3 +43,16 @@ test "a user replaces the password that the administrator gave them" {
     expect anonymous().post("/login", "name=dana&password=only+mine+now", :form).status() == 200
   })
 }
+
+test "logging out ends just that session, and a restart doesn't bring it back" {
+  with_server(() => {
+    first = hire(log_in("admin"), "max", "manager")
+    second = log_in("max")
+    expect second.post("/logout", "").status() == 204
+    expect second.get("/pins").status() == 401 and first.get("/pins").status() == 200
+
+    kill()
+    start([])
+    expect second.get("/pins").status() == 401 and first.get("/pins").status() == 200
+  })
+}
