@@ -1,10 +1,10 @@
 // Measures how many accounts a revision changes after one more pin, and how long it takes, in a
 // company of the size that's given. README.md has the figures, and says how to run it.
-import exec
 import json { Json }
 import random
 import web
-import ../test/harness { hire, log_in, start }
+import ../test/company { Account, make_accounts, Person, roster_of, upload_of }
+import ../test/harness { hire, log_in, put, start, stop }
 
 const trials = 15
 
@@ -16,49 +16,8 @@ table Kind      | percent: Int | people_per_region: Int | overlap: Bool {
   small_regions | 85           | 5                      | true
 }
 
-data Account {
-  id: Text,
-  name: Text,
-  region: Text,
-  workload: Int,
-  owner: Text,
-  parent: Text?,
-  deal_closes: Text?,
-}
-
-data Accounts is Json { accounts: List<Account> }
-data Person { id: Text, name: Text, regions: List<Text>, target: Int }
-data Roster is Json { representatives: List<Person> }
 data Load { representative: Text }
 data Proposal is Json { id: Text, changed_accounts: Int = 0, unmet_targets: List<Load> }
-
-// There's a person for each 50 accounts, and a twentieth of them are replaced. A fifth of the
-// accounts are subsidiaries, and a twentieth have a deal. Each kind has the same owners.
-fn make_accounts(count: Int, regions: Int) -> List<Account> {
-  people = count / 50
-  var rng = random.new(1), accounts = List<Account>()
-  for index in 0..count {
-    owner = people / 20 + rng.below(people)
-    var account = Account {
-      id: "a{index}",
-      name: "Acme",
-      region: "region {owner % regions}",
-      workload: 1 + rng.below(if rng.below(10) == 0 { 400 } else { 60 }),
-      owner: "p{owner}",
-      parent: none,
-      deal_closes: if index % 20 == 0 { "2000-01-01" } else { none },
-    }
-
-    if index % 5 == 4 {
-      parent = accounts[rng.below(index)]
-      account = Account { ..account, parent: parent.id, owner: parent.owner, region: parent.region }
-    }
-
-    accounts.push(account)
-  }
-
-  accounts
-}
 
 fn make_roster(accounts: [Account], regions: Int, kind: Kind) -> List<Person> {
   people = accounts.size / 50
@@ -74,10 +33,6 @@ fn make_roster(accounts: [Account], regions: Int, kind: Kind) -> List<Person> {
   })
 }
 
-fn put(api: web.Client, path: Url, body: Str) {
-  _ = api.request(path, web.Request { method: "PUT", body: :json(body) })
-}
-
 fn timed_proposal(api: web.Client, route: Url) -> (Proposal, Duration) {
   began = Clock.monotonic()
   proposal = api.post_json<Proposal>(route, `{}`)
@@ -86,10 +41,10 @@ fn timed_proposal(api: web.Client, route: Url) -> (Proposal, Duration) {
 
 fn measure(analyst: web.Client, manager: web.Client, count: Int, kind: Kind) {
   regions = count / 50 / kind.people_per_region
-  accounts = make_accounts(count, regions)
+  accounts = make_accounts(count, regions, "Acme", :uneven)
   roster = make_roster(accounts, regions, kind)
-  _ = analyst.post("/accounts", :json(json.encode(Accounts { accounts })))
-  put(analyst, "/roster", json.encode(Roster { representatives: roster }))
+  _ = analyst.post("/accounts", :json(upload_of(accounts)))
+  put(analyst, "/roster", roster_of(roster))
   (earlier, afresh) = timed_proposal(manager, "/proposals")
 
   var rng = random.new(2), changes = List<Int>(), times = List<Duration>()
@@ -125,5 +80,5 @@ fn main() {
   admin = log_in("admin")
   (analyst, manager) = (hire(admin, "analyst"), hire(admin, "manager"))
   for kind in Kind.all { measure(analyst, manager, count, kind) }
-  if exec.stop(server, :term, 10s) is not :exited(0) { panic("the server didn't stop cleanly") }
+  stop(server)
 }

@@ -29,7 +29,7 @@ fn sign_in(request: http.SignInRequest) -> auth.SignIn<Text> {
   members.identify_caller(request, database.members())
 }
 
-// A revision's moves, report and changes are saved together. test/longest.stet makes the largest.
+// A revision's moves, report and changes are saved together. test/most_memory.stet has the largest.
 const store_options = saved_state.Options { max_change_bytes: 128 << 20 }
 
 fn main() {

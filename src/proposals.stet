@@ -18,7 +18,7 @@ import ./state { Acceptance, Counts, database, Proposal, State, Status }
 pub fn add_routes(edit router: http.Router<Text>) {
   router.write("DELETE /proposals/:id", discard)
 
-  // A proposal holds the whole company in memory. test/longest.stet makes the one that needs most.
+  // A proposal holds the whole company in memory. test/most_memory.stet makes the largest.
   router.with(http.Options { cpu: 60s, time_limit: 120s, memory: 1 << 30 }, group => {
     group.write("POST /proposals", propose)
     group.write("POST /proposals/:id/revisions", revise)

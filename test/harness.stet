@@ -1,4 +1,5 @@
-// Starts the built server and signs its users in, for the scripts in this folder.
+// Starts and stops the built server, signs its users in and calls it, for the scripts here and in
+// slow/.
 import exec
 import json { Json }
 import settings
@@ -24,6 +25,15 @@ pub fn start() -> exec.Child {
   server
 }
 
+pub fn stop(server: exec.Child) {
+  if exec.stop(server, :term, 10s) is not :exited(0) { panic("the server didn't stop cleanly") }
+}
+
+pub fn kill_and_restart(edit server: exec.Child) {
+  _ = exec.stop(server, :kill, 0s)
+  server = start()
+}
+
 pub fn log_in(name: Str) -> web.Client {
   url = settings.url("URL") else panic("URL isn't set")
   var api = web.Client { site: web.site(url), timeout: 120s }
@@ -37,4 +47,21 @@ pub fn hire(admin: web.Client, role: Str, own_name: Str? = none) -> web.Client {
   user = json.object().put("name", name).put("password", password).put("role", role).finish()
   _ = admin.post("/users", :json(user))
   log_in(name)
+}
+
+// Fails unless the status is 2xx.
+pub fn put(api: web.Client, path: Url, body: Str) {
+  _ = api.request(path, web.Request { method: "PUT", body: :json(body) })
+}
+
+// Sends an idempotency key, since the store keeps more for such a write. Fails unless the status is
+// 2xx.
+pub fn call_with_key(api: web.Client, method: Str, path: Url, body: Str? = none) -> web.Response {
+  key = "{Random.below(1 << 62)}"
+  api.request(path, web.Request {
+    method,
+    headers: [("idempotency-key", key)],
+    body: if body is some(text) { :json(text) } else { :empty },
+    max_body: 128 << 20,
+  })
 }

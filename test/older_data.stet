@@ -4,7 +4,7 @@ import exec
 import io
 import json { Json }
 import web
-import ./harness { log_in, start }
+import ./harness { log_in, put, start, stop }
 
 // These are from before leavers had to be acknowledged. Ann owned Acme, Labs and Bolt, the roster
 // had "anne" and "bo", and a proposal was made. In one of them it was accepted with {}.
@@ -47,10 +47,6 @@ fn start_on(journal: [u8]) -> exec.Child {
   for name in io.list_names("data") { io.remove("data/{name}") }
   io.save("data/state.1", journal)
   start()
-}
-
-fn stop(server: exec.Child) {
-  if exec.stop(server, :term, 10s) is not :exited(0) { panic("the server didn't stop cleanly") }
 }
 
 fn only_proposal(director: web.Client) -> Proposal {
@@ -121,8 +117,7 @@ fn a_transfer_overrides_an_older_proposal() {
   server = start_on(with_reviewed_proposal)
   director = log_in("director")
   earlier: Url = "/proposals/{only_proposal(director).id}"
-  transfer = web.Request { method: "PUT", body: :json(`{"owner":"ann"}`) }
-  _ = director.request("/accounts/dyn/owner", transfer)
+  put(director, "/accounts/dyn/owner", `{"owner":"ann"}`)
 
   revised: Url = "/proposals/{director.post_json<Proposal>("{earlier}/revisions", `{}`).id}"
   if not director.get("{revised}/changes").body.contains(`"was":"ann","now":"bo"`) {

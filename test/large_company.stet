@@ -1,60 +1,21 @@
-// Takes the built server through a reshuffle of the largest size that it allows, kills it, and
-// checks the owners that it comes back with.
-import exec
+// Takes the built server through the reshuffle of an ordinary company that has as many accounts and
+// people as it allows, kills it, and checks the owners that it comes back with.
 import json { Json }
-import random
 import web
-import ./harness { hire, log_in, start }
+import ./company {
+  Account, long_name, make_accounts, Person, roster_of, stored_accounts, upload_of,
+}
+import ./harness { hire, kill_and_restart, log_in, put, start, stop }
 
 const account_count = 50_000
 const people = 1_000
 const leavers = 50
 const regions = 20
 
-data Account is Json {
-  id: Text,
-  name: Text,
-  region: Text,
-  workload: Int,
-  owner: Text,
-  parent: Text?,
-  deal_closes: Text?,
-}
-
-data Accounts is Json { accounts: List<Account>, next: Text? = none }
-data Person { id: Text, name: Text, regions: List<Text>, target: Int }
-data Roster is Json { representatives: List<Person> }
 data Proposal is Json { id: Text, moved_accounts: Int }
 data Move { account: Text }
 data Handover { hands_over: List<Move>, takes_on: List<Move> }
 data Handovers is Json { handovers: List<Handover> }
-
-// People are numbered. The first few are new, and those numbered past the roster are leaving.
-fn make_accounts() -> List<Account> {
-  var rng = random.new(1), accounts = List<Account>()
-  for index in 0..account_count {
-    owner = leavers + rng.below(people)
-    var account = Account {
-      id: "a{index}",
-      name: "n".repeat(200),
-      region: "region {owner % regions}",
-      workload: 1 + rng.below(100),
-      owner: "p{owner}",
-      parent: none,
-      deal_closes: if index % 20 == 0 { "2000-01-01" } else { none },
-    }
-
-    if index % 5 == 4 {
-      parent = accounts[rng.below(index)]
-      account.parent = parent.id
-      account.owner = parent.owner
-    }
-
-    accounts.push(account)
-  }
-
-  accounts
-}
 
 fn make_roster(accounts: [Account]) -> List<Person> {
   target = accounts.sum(account => account.workload) / people
@@ -64,15 +25,6 @@ fn make_roster(accounts: [Account]) -> List<Person> {
     regions: ["region {n % regions}"],
     target,
   })
-}
-
-fn stored_owners(api: web.Client) -> Map<Text, Text> {
-  var owners = Map<Text, Text>(), cursor = ""
-  loop {
-    page = api.get_json<Accounts>("/accounts?limit=1000&from={cursor}")
-    for account in page.accounts { owners[account.id] = account.owner }
-    cursor = page.next else return owners
-  }
 }
 
 // Returns how many accounts have moved.
@@ -99,29 +51,26 @@ fn main() {
   var server = start()
   admin = log_in("admin")
   (analyst, director) = (hire(admin, "analyst"), hire(admin, "director"))
-  accounts = make_accounts()
+  accounts = make_accounts(account_count, regions, long_name(), :even)
   roster = make_roster(accounts)
-  _ = analyst.post("/accounts", :json(json.encode(Accounts { accounts })))
-  _ = analyst.request("/roster", web.Request {
-    method: "PUT",
-    body: :json(json.encode(Roster { representatives: roster })),
-  })
+  _ = analyst.post("/accounts", :json(upload_of(accounts)))
+  put(analyst, "/roster", roster_of(roster))
 
-  one_more = json.encode(Accounts { accounts: [Account { ..accounts[0], id: "extra" }] })
+  one_more = upload_of([Account { ..accounts[0], id: "extra" }])
   refused = analyst.send("/accounts", web.Request { method: "POST", body: :json(one_more) })
   if refused.status() != 409 { panic("the limit on accounts wasn't kept") }
 
-  too_many = json.encode(Accounts { accounts: accounts + [Account { ..accounts[0], id: "extra" }] })
+  too_many = upload_of(accounts + [Account { ..accounts[0], id: "extra" }])
   too_large = analyst.send("/accounts", web.Request { method: "POST", body: :json(too_many) })
   if too_large.status() != 413 { panic("the limit on an upload wasn't kept") }
 
   proposal = analyst.post_json<Proposal>("/proposals", "\{}")
   warnings = json.object().put("leaving", leavers).finish()
   _ = director.post("/proposals/{proposal.id}/accept", :json(warnings))
-  _ = exec.stop(server, :kill, 0s)
-  server = start()
+  kill_and_restart(edit server)
 
-  moved = check_rules(accounts, roster, stored_owners(analyst))
+  owners = Map.of(stored_accounts(analyst), account => (account.id, account.owner))
+  moved = check_rules(accounts, roster, owners)
   if moved != proposal.moved_accounts { panic("the moves aren't those that were proposed") }
   if moved > account_count / 10 { panic("too many accounts moved, when a twentieth had to") }
 
@@ -132,5 +81,5 @@ fn main() {
     panic("the handover lists don't match the moves")
   }
 
-  if exec.stop(server, :term, 10s) is not :exited(0) { panic("the server didn't stop cleanly") }
+  stop(server)
 }
