@@ -18,6 +18,10 @@ const with_reviewed_proposal: [u8] = embed "older/reviewed.journal"
 // Ann's account "a" for Bo's "b".
 const with_superseded_proposal: [u8] = embed "older/superseded.journal"
 
+// In this one, a proposal moved Acme from Ann to Bo, Acme was transferred to Di, and a second
+// proposal moved it from Di to Bo.
+const with_transfer: [u8] = embed "older/transferred.journal"
+
 data Warnings { pin_conflicts: Int, unmet_targets: Int, leaving: Int }
 data Acceptance { acknowledged: Warnings }
 data Proposal is Json { id: Text, status: Text, accepted: Acceptance? = none }
@@ -53,6 +57,11 @@ fn only_proposal(director: web.Client) -> Proposal {
   [proposal] =
     director.get_json<Proposals>("/proposals").proposals else panic("there isn't just one proposal")
   proposal
+}
+
+// Newest first.
+fn statuses(director: web.Client) -> Text {
+  director.get_json<Proposals>("/proposals").proposals.map(one => one.status).join(" ")
 }
 
 fn check_refused(director: web.Client, path: Url, code: Str) {
@@ -131,7 +140,7 @@ fn a_superseded_proposal_is_stale() {
   server = start_on(with_superseded_proposal)
   director = log_in("director")
   proposals = director.get_json<Proposals>("/proposals").proposals
-  if proposals.map(one => one.status).join(" ") != "accepted stale stale" {
+  if statuses(director) != "accepted stale stale" {
     panic("the proposals from before the acceptance aren't stale")
   }
 
@@ -145,10 +154,30 @@ fn a_superseded_proposal_is_stale() {
   stop(server)
 }
 
+fn a_saved_transfer_counts_for_just_the_earlier_proposal() {
+  server = start_on(with_transfer)
+  director = log_in("director")
+  if statuses(director) != "open stale" { panic("the transfer doesn't come between them") }
+
+  changes = director.get_json<Proposals>("/proposals").proposals.map(earlier => {
+    revised = director.post_json<Proposal>("/proposals/{earlier.id}/revisions", `{}`)
+    director.get("/proposals/{revised.id}/changes").body
+  })
+
+  if changes[0] != `{"changes":[]}`.bytes or not changes[1].contains(`"was":"di","now":"bo"`) {
+    panic("undoing the transfer isn't listed by just the earlier proposal's revision")
+  }
+
+  put(director, "/accounts/cog/owner", `{"owner":"ann"}`)
+  if statuses(director) != "stale stale stale stale" { panic("a proposal outlasted a transfer") }
+  stop(server)
+}
+
 fn main() {
   an_open_proposal_needs_the_count()
   an_accepted_proposal_shows_no_count()
   an_older_proposal_is_revised_until_another_is_accepted()
   a_transfer_overrides_an_older_proposal()
   a_superseded_proposal_is_stale()
+  a_saved_transfer_counts_for_just_the_earlier_proposal()
 }
