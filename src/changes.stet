@@ -1,7 +1,8 @@
 // What a revision changes from the earlier proposal, and why. Like a report, it's worked out from
 // the proposed owners.
 import ./book { Book, Id }
-import ./planner { Earlier, families_of, Inputs, Owners, Profile }
+import ./planner { Earlier, Families, families_of, Inputs, Owners }
+import ./regions { RegionRules }
 import ./roster { Roster }
 
 // What a revision has that a new proposal doesn't.
@@ -41,9 +42,7 @@ pub fn changes_from(earlier: Earlier, inputs: Inputs, owners: Owners) -> ChangeL
   claim result.revises == earlier.proposal
   claim are_changes(result.changes, inputs.book, earlier, owners)
 
-  families = families_of(inputs)
-  divided = divided_families(earlier, inputs.book, families.top_of)
-  covered = Set.of(inputs.roster.values().flat_map(person => person.regions))
+  explainer = Explainer(earlier, inputs)
   var changes = List<Change>()
   for id, account in inputs.book {
     invariant changes.all_distinct(change => change.account)
@@ -51,10 +50,7 @@ pub fn changes_from(earlier: Earlier, inputs: Inputs, owners: Owners) -> ChangeL
 
     (was, now) = (earlier.owner_of(id, account), owners[id])
     if was == now { continue }
-    top = families.top_of[id]
-    family = families.profiles[top]
-    reason =
-      reason_for(was, now, family, divided.has(top), inputs.roster, covered.has(family.region))
+    top = explainer.families.top_of[id]
     changes.push(Change {
       account: id,
       name: account.name,
@@ -63,43 +59,38 @@ pub fn changes_from(earlier: Earlier, inputs: Inputs, owners: Owners) -> ChangeL
       owner: account.owner,
       was,
       now,
-      reason,
+      reason: explainer.reason_for(top, was, now),
     })
   }
 
   ChangeList { revises: earlier.proposal, changes }
 }
 
-// The top parents of the families whose accounts have different earlier owners.
-fn divided_families(earlier: Earlier, book: Book, top_of: Map<Text, Text>) -> Set<Text> {
-  var divided = Set<Text>()
-  for id, account in book {
-    top = top_of[id]
-    if earlier.owner_of(id, account) != earlier.owner_of(top, book[top]) { divided.add(top) }
-  }
-
-  divided
+// All that the reason for a change depends on.
+type Explainer {
+  roster: read Roster,
+  region_rules: RegionRules,
+  families: Families,
+  divided: Set<Text>,  // the top parents of families whose accounts have different earlier owners
 }
 
-fn reason_for(
-  was: Str,
-  now: Str,
-  family: Profile,
-  is_divided: Bool,
-  roster: Roster,
-  is_region_covered: Bool,
-) -> Reason {
-  if family.is_held { return :deal }
-  if family.pinned_to.has(now) { return :pin }
-  if is_divided { return :family }
-  person = roster.get(was) else return :roster
-
-  // A family in a region that nobody covers stays with its owner, unless they're leaving.
-  is_allowed = if is_region_covered {
-    person.regions.has(family.region)
-  } else {
-    was == family.owner or not roster.has(family.owner)
+fn Explainer.new(earlier: Earlier, inputs: Inputs) -> Explainer {
+  families = families_of(inputs)
+  var divided = Set<Text>()
+  for id, account in inputs.book {
+    top = families.top_of[id]
+    if earlier.owner_of(id, account) != earlier.owner_of(top, inputs.book[top]) { divided.add(top) }
   }
 
-  if is_allowed { :balance } else { :region }
+  Explainer { roster: inputs.roster, region_rules: RegionRules(inputs.roster), families, divided }
+}
+
+// Why an account in the family of `top` goes to `now`, when its earlier owner is `was`.
+fn Explainer.reason_for(self, top: Str, was: Str, now: Str) -> Reason {
+  family = @families.profiles[top]
+  if family.is_held { return :deal }
+  if family.pinned_to.has(now) { return :pin }
+  if @divided.has(top) { return :family }
+  if not @roster.has(was) { return :roster }
+  if @region_rules.allow_unpinned(family, was) { :balance } else { :region }
 }

@@ -4,6 +4,7 @@ import json { Json }
 import ./book { are_related, Book, has_top, related_by_tops }
 import ./pins { Pin }
 import ./planner { families_of, Inputs, Owners, Profile }
+import ./regions { RegionRules }
 import ./roster { Representative, Roster }
 
 pub data Report {
@@ -167,7 +168,7 @@ fn pin_conflicts(inputs: Inputs, owners: Owners) -> List<PinConflict> {
   claim are_conflicts(result, inputs, owners)
 
   families = families_of(inputs)
-  covered = Set.of(inputs.roster.values().flat_map(person => person.regions))
+  region_rules = RegionRules(inputs.roster)
   prove every pin in inputs.pins {
     every rival in inputs.pins {
       are_related(inputs.book, rival.account, pin.account)
@@ -190,20 +191,18 @@ fn pin_conflicts(inputs: Inputs, owners: Owners) -> List<PinConflict> {
     family = families.profiles[top]
     has_rival = family.pinned_to.any(person => person != pin.representative)
     if owner == pin.representative and not has_rival { return none }
-    cause = cause_of(pin, family, inputs.roster, covered.has(family.region))
+    cause = cause_of(pin, family, inputs.roster, region_rules)
     PinConflict { pin, cause, family: top, owner }
   })
 }
 
-fn cause_of(pin: Pin, family: Profile, roster: Roster, is_region_covered: Bool) -> Cause {
-  person = roster.get(pin.representative) else return :not_on_roster
+fn cause_of(pin: Pin, family: Profile, roster: Roster, region_rules: RegionRules) -> Cause {
+  if not roster.has(pin.representative) { return :not_on_roster }
   if family.is_held {
-    if pin.representative == family.owner { :pins_disagree } else { :deal_closing }
-  } else if is_region_covered and not person.regions.has(family.region) {
-    :outside_region
-  } else {
-    :pins_disagree
+    return if pin.representative == family.owner { :pins_disagree } else { :deal_closing }
   }
+
+  if region_rules.allow_pin(family, pin.representative) { :pins_disagree } else { :outside_region }
 }
 
 fn outside_region(inputs: Inputs, owners: Owners) -> List<Text> {
