@@ -6,7 +6,7 @@ import server/http { Request, Response }
 import server/verbs { Verbs }
 import ./access { Analyst, Director, Planner }
 import ./book { Account, Id, Refusal, Row }
-import ./staging { not_on_roster }
+import ./refusals { check_account_exists, check_on_roster }
 import ./state { database }
 
 pub fn add_routes(edit router: http.Router<Text>) {
@@ -86,18 +86,8 @@ data Acquired is Json { accounts: List<AccountView> }
 // An upload can't join two owners' accounts in one family, since one of them has to change owner.
 fn acquire(director: Director, request: Request, id: Id, sent: Acquisition) -> Response {
   database.write(request, director.by, (state, tx) => {
-    if not state.accounts.has(id) { fail error.not_found() }
-    today = time.date(tx.now)
-    acquired = book.acquire(
-      state.book(),
-      id,
-      sent.parent,
-      one => state.must_stay(one, today),
-    ) catch e {
-      return refuse(e)
-    }
-
-    state.save_accounts(acquired)
+    check_account_exists(state, id)
+    acquired = state.acquire(id, sent.parent, time.date(tx.now)) catch e { return refuse(e) }
     http.json_of(200, Acquired {
       accounts: acquired.map((member, account) => view(member, account)),
     })
@@ -106,21 +96,13 @@ fn acquire(director: Director, request: Request, id: Id, sent: Acquisition) -> R
 
 data Transfer is Json { owner: Id }
 
+// Revisions need to know of a transfer, but this doesn't record it. The State's `add_to_change`
+// runs after every change, and detects and records one that's a transfer, whichever route made it.
 fn transfer(director: Director, request: Request, id: Id, sent: Transfer) -> Response {
   database.write(request, director.by, (state, tx) => {
-    if not state.accounts.has(id) { fail error.not_found() }
-    if not state.representatives.has(sent.owner) { fail not_on_roster() }
-    today = time.date(tx.now)
-    family = book.transfer(
-      state.book(),
-      id,
-      sent.owner,
-      one => state.must_stay(one, today),
-    ) catch e {
-      return refuse(e)
-    }
-
-    state.save_accounts(family)
+    check_account_exists(state, id)
+    check_on_roster(state, sent.owner)
+    family = state.transfer(id, sent.owner, time.date(tx.now)) catch e { return refuse(e) }
     http.json_of(200, view(id, family[id]))
   })
 }

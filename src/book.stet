@@ -267,16 +267,7 @@ pub fn acquire(take book: Book, id: Id, parent: Id, must_stay: fn(Account) -> Bo
   tops = top_parents(book)
   if tops[parent] == id { fail Refusal { reason: :parent_loop, account: id } }
 
-  var acquired = Book()
-  for member, account in book {
-    if tops[member] != id { continue }
-    if account.owner != owner and must_stay(account) {
-      fail Refusal { reason: :deal_closing, account: member }
-    }
-
-    acquired[member] = Account { ..account, owner }
-  }
-
+  var acquired = hand_over(book, tops, id, owner, must_stay)
   prove every member: Text { acquired.has(member) == (tops.get(member) == id) }
   prove every member, account in acquired { account == Account { ..book[member], owner } }
   acquired[id].parent = parent
@@ -320,20 +311,48 @@ pub fn transfer(book: Book, id: Id, owner: Id, must_stay: fn(Account) -> Bool) -
     related_by_tops(book, tops, member, id)
   }
 
+  hand_over(book, tops, tops[id], owner, must_stay)
+}
+
+// Returns the accounts whose top parent is `top`, each with its new owner. It fails if that would
+// take one that has to stay.
+fn hand_over(
+  book: Book,
+  tops: Map<Text, Text>,
+  top: Str,
+  owner: Id,
+  must_stay: fn(Account) -> Bool,
+) -> Book {
+  claim fails == any member, account in book {
+    tops.get(member) == top and account.owner != owner and must_stay(account)
+  }
+
+  claim if succeeds {
+    every member, _ in book { result.has(member) == (tops.get(member) == top) }
+  }
+
+  claim if succeeds {
+    every member, account in result {
+      book.get(member) is some(was)
+        and account == Account { ..was, owner }
+        and (was.owner == owner or not must_stay(was))
+    }
+  }
+
   var family = Book()
   for member, account in book {
     invariant every done, _ in book {
-      _rest.has(done) or family.has(done) == (tops[done] == tops[id])
+      _rest.has(done) or family.has(done) == (tops.get(done) == top)
     }
 
     invariant every done, moved in family {
-      tops.get(done) == tops.get(id)
+      tops.get(done) == top
         and book.get(done) is some(was)
         and moved == Account { ..was, owner }
         and (was.owner == owner or not must_stay(was))
     }
 
-    if tops[member] != tops[id] { continue }
+    if tops[member] != top { continue }
     if account.owner != owner and must_stay(account) {
       fail Refusal { reason: :deal_closing, account: member }
     }

@@ -11,15 +11,17 @@ import server/members
 import server/saved_state
 import ./accounts
 import ./handovers
+import ./pin_routes
 import ./proposals
-import ./staging
+import ./roster_routes
 import ./state { admin_role, database }
 import ./users
 
 fn add_routes(edit router: http.Router<Text>) {
   users.add_routes(edit router)
   accounts.add_routes(edit router)
-  staging.add_routes(edit router)
+  roster_routes.add_routes(edit router)
+  pin_routes.add_routes(edit router)
   proposals.add_routes(edit router)
   handovers.add_routes(edit router)
   router.health("/healthz", () => true)

@@ -210,6 +210,21 @@ pub fn State.save_accounts(edit self, changed: Book) {
   for id, account in changed { @accounts.put(id, account) }
 }
 
+// Makes the account `id` a subsidiary of `parent`. Returns the accounts that were acquired, or
+// fails with a Refusal.
+pub fn State.acquire(edit self, id: Id, parent: Id, today: time.Date) -> Book {
+  acquired = book.acquire(@book(), id, parent, account => @must_stay(account, today))
+  @save_accounts(acquired)
+  acquired
+}
+
+// Gives the family of the account `id` to `owner`. Returns its accounts, or fails with a Refusal.
+pub fn State.transfer(edit self, id: Id, owner: Id, today: time.Date) -> Book {
+  family = book.transfer(@book(), id, owner, account => @must_stay(account, today))
+  @save_accounts(family)
+  family
+}
+
 // After the table's own `remove_range`, a proof can't tell whether the revision has gone up.
 pub fn State.remove_pins(edit self, keys: [(Text, Text)]) {
   claim every key: (Text, Text) {
