@@ -120,8 +120,7 @@ fn remove(director: Director, request: Request, id: Id) -> Response {
       return refuse(Refusal { reason: :has_subsidiaries, account: id })
     }
 
-    state.accounts.remove(id)
-    _ = state.pins.remove_range(:under(id))
+    state.remove_account(id)
     http.empty(204)
   })
 }

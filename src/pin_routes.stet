@@ -29,7 +29,7 @@ fn pin(manager: Manager, request: Request, id: Id, new: NewPin) -> Response {
   database.write(request, manager.by, (state, tx) => {
     check_account_exists(state, id)
     check_on_roster(state, new.representative)
-    state.pins.put((id, tx.user_id), new.representative)
+    state.set_pin(id, tx.user_id, new.representative)
     http.empty(204)
   })
 }
@@ -37,7 +37,7 @@ fn pin(manager: Manager, request: Request, id: Id, new: NewPin) -> Response {
 fn unpin(manager: Manager, request: Request, id: Id) -> Response {
   database.write(request, manager.by, (state, tx) => {
     if not state.pins.has((id, tx.user_id)) { fail error.not_found() }
-    state.pins.remove((id, tx.user_id))
+    state.remove_pins([(id, tx.user_id)])
     http.empty(204)
   })
 }

@@ -183,8 +183,7 @@ fn discard(analyst: Analyst, request: Request, id: Str) -> Response {
   database.write(request, analyst.by, (state, tx) => {
     if not state.proposals.has(id) { fail error.not_found() }
     if state.status_of(id, time.date(tx.now)) is :accepted { fail already_accepted() }
-    state.proposals.remove(id)
-    state.moves.remove(id)
+    state.discard_proposal(id)
     http.empty(204)
   })
 }
@@ -195,26 +194,26 @@ fn already_accepted() -> error.Error {
 
 fn accept(director: Director, request: Request, id: Str, acknowledged: Warnings) -> Response {
   database.write(request, director.by, (state, tx) => {
-    proposal = error.found(state.proposals.get(id))
+    warnings = error.found(state.proposals.read(id, proposal => proposal.report.warnings()))
     match state.status_of(id, time.date(tx.now)) {
       :open => {}
       :accepted => fail already_accepted()
       :stale => fail error.conflict("the proposal is out of date, so make a new one", code: "stale")
     }
 
-    if acknowledged != proposal.report.warnings() {
+    if acknowledged != warnings {
       fail error.conflict(
         "read the proposal, and state how many pin_conflicts, unmet_targets and leaving it has",
         code: "not_acknowledged",
       )
     }
 
-    state.make_moves(id)
+    state.accept_proposal(id, Acceptance {
+      by: state.name_of(tx.user_id),
+      at: tx.now,
+      acknowledged,
+    })
 
-    // The pins were for this reshuffle, and would otherwise bind next year's.
-    state.remove_pins(state.pins.keys_in(:all))
-    accepted = Acceptance { by: state.name_of(tx.user_id), at: tx.now, acknowledged }
-    state.proposals.put(id, Proposal { ..proposal, accepted })
     http.json_of(200, view(state, id, tx.now))
   })
 }

@@ -11,7 +11,7 @@ import ./plans { Plan }
 import ./report { Report, Warnings }
 import ./roster { Representative, Roster }
 
-part valid_state
+part state/edits, state/valid
 
 pub type Role = analyst | manager | director | representative
 
@@ -64,12 +64,13 @@ pub PinIndexes is store.Indexes<(Text, Text), Id> {
 pub type State {
   // By member id. The administrator has no row, and so no part in a reshuffle.
   pub users: store.Table<Text, User> = store.Table(),
-  pub accounts: store.Table<Text, Account, store.InMemory, AccountIndexes> = store.Table(),
+  pub readonly accounts: store.Table<Text, Account, store.InMemory, AccountIndexes> = store.Table(),
   pub representatives: store.Table<Text, Representative> = store.Table(),  // the latest roster
   // By account and the manager's member id, so that one manager's pin never replaces another's.
-  pub pins: store.Table<(Text, Text), Id, store.InMemory, PinIndexes> = store.Table(),
-  pub proposals: store.Table<Text, Proposal, store.InMemory, ProposalIndexes> = store.Table(),
-  pub moves: store.Table<Text, List<Move>> = store.Table(),  // by proposal
+  pub readonly pins: store.Table<(Text, Text), Id, store.InMemory, PinIndexes> = store.Table(),
+  pub readonly proposals: store.Table<Text, Proposal, store.InMemory, ProposalIndexes> =
+    store.Table(),
+  pub readonly moves: store.Table<Text, List<Move>> = store.Table(),  // by proposal
   // Counts the changes to accounts, the roster and pins.
   pub readonly revision: Int = 0,
   // Counts the transfers that moved anything. Older versions didn't count theirs.
@@ -169,99 +170,6 @@ pub fn State.as_earlier(self, id: Str) -> Earlier {
     else panic("every proposal has its moves")
   moved_to.retain((account, _) => not (@last_transfers.get(account) is some(last) and last > seen))
   Earlier { proposal: id, moved_to }
-}
-
-// The plan may have been made from an earlier State, which had the counts `before`, and is then
-// stale from the start. That's told from its inputs and not from a revision, so that a proof can
-// rely on it. Transfers there and back leave the inputs as they were, but not the earlier owners.
-pub fn State.add_proposal(
-  edit self,
-  id: Str,
-  plan: Plan,
-  before: Counts,
-  made_by: Str,
-  made_at: Moment,
-) {
-  claim @has_plan(id)
-
-  is_current = plan.inputs == @inputs(plan.inputs.today) and before.transfers == @transfers
-  @moves.insert(id, plan.moves)
-  @proposals.insert(id, Proposal {
-    revision: if is_current { @revision } else { @revision - 1 },
-    made_by,
-    made_at,
-    moved_accounts: plan.moves.size,
-    report: plan.report,
-    change_list: plan.change_list,
-    acceptances_before: before.acceptances,
-    transfers_before: before.transfers,
-  })
-
-  prove @is_plan_of(id, plan)
-}
-
-pub fn State.save_accounts(edit self, changed: Book) {
-  claim every id: Text {
-    @accounts.row(id) == (changed.get(id) else (old self).accounts.row(id))
-  }
-
-  claim @accounts.has_same_origin((old self).accounts)
-
-  for id, account in changed { @accounts.put(id, account) }
-}
-
-// Makes the account `id` a subsidiary of `parent`. Returns the accounts that were acquired, or
-// fails with a Refusal.
-pub fn State.acquire(edit self, id: Id, parent: Id, today: time.Date) -> Book {
-  acquired = book.acquire(@book(), id, parent, account => @must_stay(account, today))
-  @save_accounts(acquired)
-  acquired
-}
-
-// Gives the family of the account `id` to `owner`. Returns its accounts, or fails with a Refusal.
-pub fn State.transfer(edit self, id: Id, owner: Id, today: time.Date) -> Book {
-  family = book.transfer(@book(), id, owner, account => @must_stay(account, today))
-  @save_accounts(family)
-  family
-}
-
-// After the table's own `remove_range`, a proof can't tell whether the revision has gone up.
-pub fn State.remove_pins(edit self, keys: [(Text, Text)]) {
-  claim every key: (Text, Text) {
-    @pins.row(key) == if keys.has(key) { none } else { (old self).pins.row(key) }
-  }
-
-  claim @pins.has_same_origin((old self).pins)
-
-  for key in keys { @pins.remove(key) }
-}
-
-// Gives each account that the proposal moves to its new owner.
-pub fn State.make_moves(edit self, id: Str) {
-  claim every plan: Plan {
-    if (old self).is_plan_of(id, plan) and (old self).holds(plan.inputs) { @has_carried_out(plan) }
-  }
-
-  claim if (old self).is_valid() and @proposals.row(id)?.revision == @revision {
-    @is_undivided() and @are_owners_on_roster() and @has_only_moved(old self, id)
-  }
-
-  claim @accounts.has_same_origin((old self).accounts)
-
-  moves = @moves.get(id) else panic("every proposal has its moves")
-  for index, move in moves {
-    invariant every key: Text {
-      if any done in moves[..index] { done.id == key } {
-        any done in moves {
-          done.id == key and @accounts.row(key) == Account { ..done.account, owner: done.to }
-        }
-      } else {
-        @accounts.row(key) == (old self).accounts.row(key)
-      }
-    }
-
-    @accounts.put(move.id, Account { ..move.account, owner: move.to })
-  }
 }
 
 // Nobody is leaving until there's a roster.
@@ -631,7 +539,7 @@ pub State is saved_state.Stored {
     )
 
     // Some of the rules above only hold because of what's already stored, so they're proved here,
-    // along with the fact that it stays that way. See valid_state.stet.
+    // along with the fact that it stays that way. See state/valid.stet.
     if not tx.skips_proof {
       proved require if before.is_valid() { after.follows_from(before) }
       proved require if before.is_valid() { deals_stay }
