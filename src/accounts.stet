@@ -98,6 +98,7 @@ data Transfer is Json { owner: Id }
 
 // Revisions need to know of a transfer, but this doesn't record it. The State's `add_to_change`
 // runs after every change, and detects and records one that's a transfer, whichever route made it.
+// See `count_change` in state/staleness.stet.
 fn transfer(director: Director, request: Request, id: Id, sent: Transfer) -> Response {
   database.write(request, director.by, (state, tx) => {
     check_account_exists(state, id)

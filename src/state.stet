@@ -11,29 +11,29 @@ import ./plans { Plan }
 import ./report { Report, Warnings }
 import ./roster { Representative, Roster }
 
-part state/edits, state/valid
+part state/edits, state/staleness, state/valid
 
 pub type Role = analyst | manager | director | representative
 
 // `roster_id` is what accounts and rosters call a representative.
 pub data User { name: Text, role: Role, roster_id: Id? = none }
 
+// state/staleness.stet explains `input_version`, `acceptances_before` and `transfers_before`.
 pub data Proposal {
-  revision: Int,  // the State's while its inputs are the stored ones, and lower after that
+  input_version: Int,
   made_by: Text,
   made_at: Moment,
   moved_accounts: Int,
   report: Report,
   accepted: Acceptance? = none,
   change_list: ChangeList? = none,  // if it revises another
-  // How many proposals had been accepted when it was made. Older versions didn't save that.
   acceptances_before: Int? = none,
-  transfers_before: Int = 0,  // the State's `transfers` when it was made
+  transfers_before: Int = 0,
 }
 
-pub data Acceptance { by: Text, at: Moment, acknowledged: Warnings }
+pub Proposal is store.Row { input_version as "revision" }
 
-pub type Status = open | stale | accepted
+pub data Acceptance { by: Text, at: Moment, acknowledged: Warnings }
 
 const max_unaccepted = 100
 
@@ -72,15 +72,15 @@ pub type State {
     store.Table(),
   pub readonly moves: store.Table<Text, List<Move>> = store.Table(),  // by proposal
   // Counts the changes to accounts, the roster and pins.
-  pub readonly revision: Int = 0,
-  // Counts the transfers that moved anything. Older versions didn't count theirs.
+  input_version: Int = 0,
+  // Counts the transfers that moved anything. Older releases didn't count theirs.
   transfers: Int = 0,
   // By account, the number of the last transfer that moved it. A row outlasts its account, which
   // may be uploaded again.
   last_transfers: store.Table<Text, Int> = store.Table(),
 }
 
-pub State is store.Tables
+pub State is store.Tables { input_version as "revision" }
 
 pub const database = saved_state.Database<State>.new()
 
@@ -119,59 +119,6 @@ pub fn State.inputs(self, today: time.Date) -> Inputs {
   Inputs { book: @book(), roster: @roster(), pins: @all_pins(), today }
 }
 
-fn State.acceptances(self) -> Int { @proposals.count_by(it => it.status, "accepted") }
-
-// How many acceptances and transfers there have been.
-pub data Counts { acceptances: Int, transfers: Int }
-
-pub fn State.counts(self) -> Counts {
-  Counts { acceptances: @acceptances(), transfers: @transfers }
-}
-
-// Whether any proposal has been accepted since this one was made.
-pub fn State.has_accepted_since(self, proposal: Proposal) -> Bool {
-  if proposal.acceptances_before is some(count) { return @acceptances() > count }
-
-  // An acceptance raises the State's revision if it moves anything, so times are the last resort.
-  for row in @proposals.all_with_key(it => it.status, "accepted") {
-    other = row.value()
-    is_later =
-      other.moved_accounts > 0 or (other.accepted is some(it) and it.at >= proposal.made_at)
-    if other.revision > proposal.revision or (other.revision == proposal.revision and is_later) {
-      return true
-    }
-  }
-
-  false
-}
-
-// Whether a transfer has moved the account since the proposal `id` was made.
-spec fn State.is_transferred_since(self, account: Text, id: Text) -> Bool {
-  @last_transfers.row(account) is some(number)
-    and @proposals.row(id) is some(proposal)
-    and number > proposal.transfers_before
-}
-
-// The proposal `id`, as a revision needs it. A later transfer overrides its move of an account.
-pub fn State.as_earlier(self, id: Str) -> Earlier {
-  claim result.proposal == id
-  claim @moves.row(id) is some(moves)
-    and (every move in moves {
-      result.moved_to.has(move.id) or @is_transferred_since(move.id, id)
-    })
-    and every account, to in result.moved_to {
-      not @is_transferred_since(account, id)
-        and any move in moves { move.id == account and move.to == to }
-    }
-
-  seen = @proposals.read(id, proposal => proposal.transfers_before)
-    else panic("there's no such proposal")
-  var moved_to = @moves.read(id, moves => Map.of(moves, move => (move.id, move.to)))
-    else panic("every proposal has its moves")
-  moved_to.retain((account, _) => not (@last_transfers.get(account) is some(last) and last > seen))
-  Earlier { proposal: id, moved_to }
-}
-
 // Nobody is leaving until there's a roster.
 fn State.is_leaving(self, id: Str) -> Bool {
   @representatives.size() > 0 and not @representatives.has(id)
@@ -179,30 +126,6 @@ fn State.is_leaving(self, id: Str) -> Bool {
 
 pub fn State.must_stay(self, account: Account, today: time.Date) -> Bool {
   account.is_closing(today) and not @is_leaving(account.owner)
-}
-
-// A proposal goes stale when its inputs change, when another is accepted, or when a deal that it
-// would move comes near closing.
-pub fn State.status_of(self, id: Str, today: time.Date) -> Status {
-  claim (result is :accepted) == (@proposals.row(id)?.accepted is not none)
-  claim (result is :open)
-    == (@proposals.row(id) is some(proposal)
-      and proposal.accepted is none
-      and proposal.revision == @revision
-      and not @has_accepted_since(proposal)
-      and @moves.row(id) is some(moves)
-      and every move in moves { not @must_stay(move.account, today) })
-
-  (is_accepted, is_current) = @proposals.read(id, found => {
-    (found.accepted is not none, found.revision == @revision and not @has_accepted_since(found))
-  }) else panic("there's no such proposal")
-
-  if is_accepted { return :accepted }
-  if not is_current { return :stale }
-
-  moves_a_deal = @moves.read(id, moves => moves.any(move => @must_stay(move.account, today)))
-    else panic("every proposal has its moves")
-  if moves_a_deal { :stale } else { :open }
 }
 
 // Whether this account has the same owner as its parent and its subsidiaries. If it doesn't exist,
@@ -266,7 +189,7 @@ fn State.has_just_transferred(self, before: State) -> Bool {
     pins,
     proposals,
     moves,
-    revision: _,
+    input_version: _,
     transfers: _,
     last_transfers: _,
   } = self
@@ -334,38 +257,10 @@ fn State.has_just_leavers(self, report: Report) -> Bool {
   report.leaving.sorted() == missing.sorted()
 }
 
-fn State.has_changed_inputs(self, before: State) -> Bool {
-  claim if @accounts.has_same_origin(before.accounts)
-      and @representatives.has_same_origin(before.representatives)
-      and @pins.has_same_origin(before.pins) {
-    result or @has_inputs_of(before)
-  }
-
-  not (@accounts.all_changes(before.accounts, (_, _, _) => false)
-    and @representatives.all_changes(before.representatives, (_, _, _) => false)
-    and @pins.all_changes(before.pins, (_, _, _) => false))
-}
-
-// Gives the next number to a transfer, and to each account that it moved.
-fn State.record_transfer(edit self, before: State) {
-  var moved = List<Text>()
-  _ = @accounts.all_changes(before.accounts, (id, _, _) => {
-    moved.push(id)
-    true
-  })
-
-  @transfers += 1
-  for id in moved { @last_transfers.put(id, @transfers) }
-}
-
 pub State is saved_state.Stored {
   keeps_members = true
 
-  fn add_to_change(before: State, edit after: State, edit _tx: Tx) {
-    if not after.has_changed_inputs(before) { return }
-    after.revision += 1
-    if after.has_just_transferred(before) { after.record_transfer(before) }
-  }
+  fn add_to_change(before: State, edit after: State, edit _tx: Tx) { after.count_change(before) }
 
   fn rules(before: State, after: State, edit tx: Tx) {
     // A new table won't compile until it's listed here.
@@ -376,7 +271,7 @@ pub State is saved_state.Stored {
       pins,
       proposals,
       moves,
-      revision: _,
+      input_version: _,
       transfers: _,
       last_transfers: _,
     } = after
@@ -467,11 +362,11 @@ pub State is saved_state.Stored {
     kept_both = tx.keeps_rule("a proposal is saved and removed with its moves", have_their_moves)
     proved require kept_both
 
-    // One with a later revision would become open by itself, for inputs that it never saw.
+    // One with a later version would become open by itself, for inputs that it never saw.
     from_the_past = proposals.all_new_values(
       before.proposals,
-      proposal => proposal.revision,
-      revision => revision <= before.revision,
+      proposal => proposal.input_version,
+      input_version => input_version <= before.input_version,
     )
 
     kept_past =
@@ -546,7 +441,7 @@ pub State is saved_state.Stored {
       prove every id: Text {
         if before.is_valid()
             and before.proposals.row(id) is some(shown)
-            and shown.revision == before.revision {
+            and shown.input_version == before.input_version {
           before.are_leavers(shown.report.leaving)
         }
       } by {

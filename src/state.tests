@@ -295,7 +295,7 @@ fn add_proposal(edit state: State, id: Str) {
   }
 
   state.proposals.insert(id, Proposal {
-    revision: 0,
+    input_version: 0,
     made_by: "analyst",
     made_at: Moment.epoch(),
     moved_accounts: 2,
@@ -313,14 +313,14 @@ test "a proposal's moves never change" {
     == "a proposal's moves never change"
 }
 
-type Rewrite = revision | report | count | changes
+type Rewrite = input_version | report | count | changes
 
 test "a proposal isn't rewritten, before its acceptance or along with it" {
   (rewrite, is_accepted) = (each(Rewrite.all), each(false, true))
   expect broken_by("director", company_with_proposal(), state => {
     if is_accepted { accept_p(edit state) }
     _ = state.proposals.update("p", proposal => match rewrite {
-      :revision => proposal.revision -= 1
+      :input_version => proposal.input_version -= 1
       :report => proposal.report.leaving.push("someone")
       :count => proposal.moved_accounts = 0
       :changes => proposal.change_list = ChangeList { revises: "q", changes: [] }
@@ -345,12 +345,12 @@ test "a proposal is saved and removed with its moves" {
   }) == ""
 }
 
-test "a proposal can't be saved with a revision that's yet to come" {
-  (revision, rule) =
+test "a proposal can't be saved with a version of the inputs that's yet to come" {
+  (input_version, rule) =
     each((-1, ""), (0, ""), (1, "a proposal is made from inputs that were already saved"))
   expect broken_by("analyst", company(), state => {
     add_proposal(edit state, "p")
-    _ = state.proposals.update("p", proposal => { proposal.revision = revision })
+    _ = state.proposals.update("p", proposal => { proposal.input_version = input_version })
   }) == rule
 }
 
@@ -395,9 +395,9 @@ fn mark_accepted(edit state: State, acknowledged: Warnings = one_leaver) {
   })
 }
 
-test "of a proposal that an older version saved, it's told whether another was accepted since" {
-  // These are the accepted one's revision, moves and time, where the older one has 0 for each.
-  (revision, moved_accounts, at, is_since) = each(
+test "of a proposal that an older release saved, it's told whether another was accepted since" {
+  // These are the accepted one's input version, moves and time, where the older one has 0 for each.
+  (input_version, moved_accounts, at, is_since) = each(
     (-1, 2, 1s, false),
     (1, 0, 0s - 1s, true),
     (0, 2, 0s - 1s, true),
@@ -411,7 +411,7 @@ test "of a proposal that an older version saved, it's told whether another was a
   expect not state.has_accepted_since(older)
 
   accepted = Acceptance { by: "director", at: Moment.epoch() + at, acknowledged: one_leaver }
-  state.proposals.insert("other", Proposal { ..older, revision, moved_accounts, accepted })
+  state.proposals.insert("other", Proposal { ..older, input_version, moved_accounts, accepted })
   expect state.has_accepted_since(older) == is_since
   expect state.status_of("older", time.date(Moment.epoch()))
     == if is_since { Status.stale } else { :open }
@@ -448,7 +448,7 @@ test "the director accepts a whole, open proposal, knowing its warnings" {
       == fair_acceptance
   }
 
-  before.revision += 1
+  before.input_version += 1
   expect broken_by("director", before, state => accept_p(edit state)) == fair_acceptance
 }
 

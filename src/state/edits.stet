@@ -42,8 +42,8 @@ pub fn State.set_pin(edit self, account: Str, manager: Str, representative: Id) 
   @pins.put((account, manager), representative)
 }
 
-// This doesn't use the table's `remove_range`, after which a proof can't tell whether the revision
-// has gone up.
+// This doesn't use the table's `remove_range`, after which a proof can't tell whether the input
+// version has gone up.
 pub fn State.remove_pins(edit self, keys: [(Text, Text)]) {
   claim every key: (Text, Text) {
     @pins.row(key) == if keys.has(key) { none } else { (old self).pins.row(key) }
@@ -56,9 +56,7 @@ pub fn State.remove_pins(edit self, keys: [(Text, Text)]) {
 
 // ---- Proposals
 
-// The plan may have been made from an earlier State, which had the counts `before`, and is then
-// stale from the start. That's told from its inputs and not from a revision, so that a proof can
-// rely on it. Transfers there and back leave the inputs as they were, but not the earlier owners.
+// `before` was read along with the plan's inputs. If those have changed, it's stale from the start.
 pub fn State.add_proposal(
   edit self,
   id: Str,
@@ -69,10 +67,10 @@ pub fn State.add_proposal(
 ) {
   claim @has_plan(id)
 
-  is_current = plan.inputs == @inputs(plan.inputs.today) and before.transfers == @transfers
+  input_version = @input_version_for(plan, before)
   @moves.insert(id, plan.moves)
   @proposals.insert(id, Proposal {
-    revision: if is_current { @revision } else { @revision - 1 },
+    input_version,
     made_by,
     made_at,
     moved_accounts: plan.moves.size,
@@ -104,7 +102,7 @@ fn State.make_moves(edit self, id: Str) {
     if (old self).is_plan_of(id, plan) and (old self).holds(plan.inputs) { @has_carried_out(plan) }
   }
 
-  claim if (old self).is_valid() and @proposals.row(id)?.revision == @revision {
+  claim if (old self).is_valid() and @proposals.row(id)?.input_version == @input_version {
     @is_undivided() and @are_owners_on_roster() and @has_only_moved(old self, id)
   }
 

@@ -18,7 +18,8 @@ pub proof fn each_change_keeps_it_valid(before: State, after: State) {
 
 spec fn State.follows_from(self, before: State) -> Bool {
   @is_undivided()
-    and (@revision > before.revision or (@revision == before.revision and @has_inputs_of(before)))
+    and (@input_version > before.input_version
+      or (@input_version == before.input_version and @has_inputs_of(before)))
     and every id: Text {
       @proposals.row(id) is none or @keeps_proposal(before, id) or @has_plan(id)
     }
@@ -45,7 +46,8 @@ pub spec fn State.is_plan_of(self, id: Text, plan: Plan) -> Bool {
     and proposal.report == plan.report
     and proposal.change_list == plan.change_list
     and @moves.row(id) == plan.moves
-    and (proposal.revision < @revision or (proposal.revision == @revision and @holds(plan.inputs)))
+    and (proposal.input_version < @input_version
+      or (proposal.input_version == @input_version and @holds(plan.inputs)))
 }
 
 // These are the stored accounts, roster and pins.
@@ -81,7 +83,7 @@ spec fn State.keeps_proposal(self, before: State, id: Text) -> Bool {
     and @proposals.row(id) is some(now)
     and now.report == was.report
     and now.change_list == was.change_list
-    and now.revision == was.revision
+    and now.input_version == was.input_version
     and @moves.row(id) == before.moves.row(id)
 }
 
@@ -101,7 +103,7 @@ spec fn State.has_carried_out(self, plan: Plan) -> Bool {
 // the roster.
 spec fn State.has_accepted(self, before: State, id: Text) -> Bool {
   before.proposals.row(id) is some(shown)
-    and shown.revision == before.revision
+    and shown.input_version == before.input_version
     and (if shown.acceptances_before is some(count) { before.acceptances() <= count })
     and @proposals.row(id)?.accepted is some(acceptance)
     and acceptance.acknowledged.pin_conflicts == shown.report.pin_conflicts.size
@@ -128,7 +130,7 @@ spec fn State.are_leavers(self, people: [Text]) -> Bool {
 pub proof fn a_current_proposal_names_the_leavers(state: State, id: Text) {
   claim if state.is_valid()
       and state.proposals.row(id) is some(proposal)
-      and proposal.revision == state.revision {
+      and proposal.input_version == state.input_version {
     state.are_leavers(proposal.report.leaving)
   }
 }
