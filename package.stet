@@ -6,5 +6,5 @@ limits src/main.stet
   may read $BACKUP_SENT
   // `including` lets an operator link a subfolder to another disk, which they name in MORE_DATA.
   may edit ($DATA or data) including $MORE_DATA
-  // So no route can step around a rule that's proved in src/state.stet.
+  // So no route can step around a rule that's proved in src/state/rules.stet.
   nobody may use saved_state.Tx.skip_proof

@@ -69,7 +69,7 @@ test "each route refuses guests, and the roles that it isn't for" {
   access_test.run(with_server, set_up_team, [:shared("/*")])
 }
 
-// This sends thousands of generated requests, and fails if one breaks a rule in state.stet, causes
+// This sends thousands of generated requests, and fails if one breaks any of `State.rules`, causes
 // a panic or gets a 500.
 test "no sequence of requests breaks a rule" (seed: request_search.Seed) {
   set_time_limit(5m)

@@ -30,9 +30,9 @@ fn State.has_changed_inputs(self, before: State) -> Bool {
     result or @has_inputs_of(before)
   }
 
-  not (@accounts.all_changes(before.accounts, (_, _, _) => false)
-    and @representatives.all_changes(before.representatives, (_, _, _) => false)
-    and @pins.all_changes(before.pins, (_, _, _) => false))
+  not (is_unchanged(before.accounts, @accounts)
+    and is_unchanged(before.representatives, @representatives)
+    and is_unchanged(before.pins, @pins))
 }
 
 // Gives the next number to a transfer, and to each account that it moved.

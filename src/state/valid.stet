@@ -10,10 +10,35 @@ spec fn State.is_valid(self) -> Bool {
 
 pub proof fn new_state_is_valid() { claim State {}.is_valid() }
 
-// `State.rules` has every route prove `follows_from`.
+// `prove_still_valid` has every route prove `follows_from`.
 pub proof fn each_change_keeps_it_valid(before: State, after: State) {
   require before.is_valid(), after.follows_from(before)
   claim after.is_valid()
+}
+
+// `State.rules` ends with this, so each route has to prove it. Some rules only hold because of
+// what's already stored, so they're proved here, along with the fact that it stays that way.
+inline fn prove_still_valid(before: State, after: State, today: time.Date) {
+  proved require if before.is_valid() { after.follows_from(before) }
+  proved require if before.is_valid() { after.has_kept_deals(before, today) }
+
+  prove every id: Text {
+    if before.is_valid()
+        and before.proposals.row(id) is some(shown)
+        and shown.input_version == before.input_version {
+      before.are_leavers(shown.report.leaving)
+    }
+  } by {
+    a_current_proposal_names_the_leavers(before, id)
+  }
+
+  proved require every id: Text {
+    if before.is_valid()
+        and before.proposals.row(id)?.accepted is none
+        and after.proposals.row(id)?.accepted is not none {
+      after.has_accepted(before, id)
+    }
+  }
 }
 
 spec fn State.follows_from(self, before: State) -> Bool {
