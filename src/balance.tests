@@ -204,10 +204,6 @@ fn given_to(families: [Family], people: [Size]) -> List<Family> {
   List.filled_by(families.size, index => families[index].given_to(people[index]))
 }
 
-fn revise(families: [Family], goals: [Goal], effort: Int = max_effort) -> List<Size> {
-  assign(families, goals, effort, is_revision: true)
-}
-
 test "a revision puts the targets first, then few changes, and then few moves" {
   one = family(10, 0, [0, 1, 2])
   expect revise([one.given_to(1)], exact([10, 0, 0])) == [0]
@@ -285,8 +281,10 @@ test "a revision sends work across several regions, even if someone else's targe
 }
 
 // Thirty people are in a ring, where each shares a region with the next, and there's too little
-// work.
-test "revising what hasn't changed seldom stirs it up, though the targets can't be met" {
+// work. This holds of these eight rings, and not of every ring: over 600 of them, about a fifth
+// changed more than a handful, which `Search.outweighs` allows if it halves the miss. So a change
+// to the search may fail this by chance, and is best judged over many more rings.
+test "revising these eight rings as they are changes little, though the targets can't be met" {
   set_time_limit(120s)
   var rng = random.new(1), changes = List<Int>()
   for _ in 0..8 {

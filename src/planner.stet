@@ -240,7 +240,12 @@ fn search(inputs: Inputs, earlier: Earlier?) -> Owners {
   })
 
   people = inputs.roster.keys()
-  holders = balance.assign(families, goals, is_revision: earlier is not none)
+  holders = if earlier is none {
+    balance.assign(families, goals)
+  } else {
+    balance.revise(families, goals)
+  }
+
   var owners = Owners()
   for index, top in profiles.keys() { owners[top] = people[holders[index]] }
   prove every top, profile in profiles {
