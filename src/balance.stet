@@ -11,14 +11,17 @@ part balance/cost, balance/moves, balance/search, balance/strategies
 pub data Family {
   workload: Int,
   accounts: Int,
-  owner: Size?,                 // none if they're leaving
-  choices: Frozen<List<Size>>,  // who may have it: at least one, in rising order
-  // These people may only have it as its owner or an earlier owner. They're never all its choices.
-  keep_only: Frozen<Set<Size>>,
+  owner: Size?,  // none if they're leaving
+  // In rising order of person, and at least one isn't `keep_only`. Many families share one list, so
+  // to learn who may have this one, ask `choices` or `may_go_to`.
+  candidates: Frozen<List<Candidate>>,
   // How many of its accounts each person is the earlier owner of. Unless a proposal is being
   // revised, its owner has them all.
   earlier: List<Share>,
 }
+
+// Someone who is `keep_only` may have a family just as its owner or an earlier owner.
+pub data Candidate { person: Size, keep_only: Bool = false }
 
 pub data Share { person: Size, accounts: Int }
 
@@ -81,20 +84,46 @@ spec fn earlier_owners_meet(families: [Family], goals: [Goal]) -> Bool {
   }
 }
 
+// ---- Who may have a family
+
 spec fn Family.allows(self, person: Size) -> Bool {
-  @choices.has(person) and (not @keep_only.has(person) or @is_at_home_with(person))
+  any candidate in @candidates {
+    candidate.person == person and (not candidate.keep_only or @is_at_home_with(person))
+  }
+}
+
+fn Family.admits(self, candidate: Candidate) -> Bool {
+  not candidate.keep_only or @is_at_home_with(candidate.person)
 }
 
 fn Family.may_go_to(self, person: Size) -> Bool {
   claim if result { @allows(person) }
 
-  @choices.get(@choices.partition_point(choice => choice < person)) == person
-    and not @is_barred_to(person)
+  @candidates.get(@candidates.partition_point(one => one.person < person)) is some(candidate)
+    and candidate.person == person
+    and @admits(candidate)
 }
 
-fn Family.is_barred_to(self, person: Size) -> Bool {
-  @keep_only.has(person) and not @is_at_home_with(person)
+// Everyone who may have it, in rising order.
+fn Family.choices(self) -> Choices { Choices { family: self } }
+
+type Choices { family: read Family, position: Size = 0 }
+
+Choices is Iterator {
+  fn next(edit self) -> Size? {
+    claim identical(@family, old @family)
+    claim if result is some(person) { @family.allows(person) }
+
+    while @family.candidates.get(@position) is some(candidate) {
+      @position += 1
+      if @family.admits(candidate) { return candidate.person }
+    }
+
+    none
+  }
 }
+
+// ---- Present and earlier owners
 
 // The family as a new proposal sees it.
 fn Family.afresh(self) -> Family {

@@ -3,15 +3,15 @@ import ./samples { Miss }
 
 fn family(workload: Int, owner: Size?, choices: [Size], accounts: Int = 1) -> Family {
   earlier: List<Share> = if owner is some(person) { [Share { person, accounts }] } else { [] }
-  Family {
-    workload,
-    accounts,
-    owner,
-    choices: Frozen.of(copy choices),
-    keep_only: Frozen.of(Set()),
-    earlier,
-  }
+  Family { workload, accounts, owner, candidates: open_to(choices), earlier }
 }
+
+fn open_to(people: [Size]) -> Frozen<List<Candidate>> {
+  Frozen.of(people.map(person => Candidate { person }))
+}
+
+// No candidate in these tests is `keep_only`. ./planner's tests have those.
+fn Family.is_open_to(self, person: Size) -> Bool { @candidates.has(Candidate { person }) }
 
 fn exact(targets: [Int]) -> List<Goal> {
   targets.map(target => Goal { target, tolerance_percent: 0 })
@@ -101,7 +101,7 @@ test "each family goes to one of its choices" (drawn: List<Drawn>, targets: [Tar
   families = drawn.map(one => one.family())
   holders = assign(families, exact(targets.map(target => Int(target))))
   expect holders.size == families.size
-  for index, holder in holders { expect families[index].choices.has(holder) }
+  for index, holder in holders { expect families[index].is_open_to(holder) }
 }
 
 test "if the owners meet the targets and may stay, nothing moves" (drawn: List<Drawn>) {
@@ -258,9 +258,9 @@ test "with any effort, undoing any of a revision's changes would add to the miss
   goals = exact(targets.map(target => Int(target)))
   holders = revise(families, goals, effort)
   for index, one in families {
-    expect one.choices.has(holders[index])
+    expect one.is_open_to(holders[index])
     kept = one.earlier.filter(share => share.person == holders[index]).sum(share => share.accounts)
-    for share in one.earlier.filter(it => it.accounts > kept and one.choices.has(it.person)) {
+    for share in one.earlier.filter(it => it.accounts > kept and one.is_open_to(it.person)) {
       var undone = copy holders
       undone[index] = share.person
       expect miss_of(families, goals, undone) > miss_of(families, goals, holders)
@@ -355,7 +355,7 @@ test "once a large account's pin is withdrawn, a revision meets the targets with
 
     var pinned = given_to(families, reviewed)
     largest = families.find_max_by(one => one.workload) else panic("there are families")
-    pinned[largest].choices = Frozen.of([Size(reviewed[largest] ^ 1)])
+    pinned[largest].candidates = open_to([Size(reviewed[largest] ^ 1)])
     earlier = revise(pinned, goals)
 
     revised = revise(given_to(families, earlier), goals)

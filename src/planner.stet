@@ -1,9 +1,9 @@
 // Decides who may have each family, has ./balance choose among them, and checks its answer.
 import time
-import ./balance { Family, Goal, Share }
+import ./balance { Candidate, Family, Goal, Share }
 import ./book { Account, Book, Id, is_undivided, names_families, Region, top_parents }
 import ./pins { Pin }
-import ./roster { Roster }
+import ./roster { Roster, Target }
 
 // All that a proposal is made from. Each pin's account is in the book.
 pub data Inputs { book: Book, roster: Roster, pins: List<Pin>, today: time.Date }
@@ -135,9 +135,8 @@ pub fn families_of(inputs: Inputs) -> Families {
 // The roster, with each person numbered by their place in it.
 type Team {
   numbers: Map<Text, Size>,
-  everyone: Frozen<List<Size>>,
-  by_region: Map<Text, Frozen<List<Size>>>,
-  untargeted: Frozen<Set<Size>>,  // those whose target is 0
+  everyone: Frozen<List<Candidate>>,
+  by_region: Map<Text, Frozen<List<Candidate>>>,
 }
 
 fn Team.new(roster: Roster) -> Team {
@@ -149,42 +148,47 @@ fn Team.new(roster: Roster) -> Team {
     for region in Set.of(roster[id].regions) { by_region.get_or_insert(region, []).push(number) }
   }
 
+  targets = roster.map((_, person) => person.target)
   Team {
-    everyone: Frozen.of(numbers.values()),
-    untargeted: Frozen.of(Set.of(numbers.filter_map((id, number) => if roster[id].target == 0 {
-      number
-    } else {
-      none
-    }))),
+    everyone: candidates_among(numbers.values(), targets),
     numbers,
-    by_region: Map.of_pairs(by_region.map((region, people) => (region, Frozen.of(people)))),
+    by_region: Map.of_pairs(
+      by_region.map((region, people) => (region, candidates_among(people, targets)))
+    ),
   }
+}
+
+// Someone whose target is 0 takes on no family, unless none of these people has a larger target.
+fn candidates_among(people: [Size], targets: [Target]) -> Frozen<List<Candidate>> {
+  has_a_target = people.any(person => targets[person] > 0)
+  Frozen.of(people.map(person => Candidate {
+    person,
+    keep_only: has_a_target and targets[person] == 0,
+  }))
+}
+
+// These people may have the family whatever their targets, and nobody else may.
+fn only(people: [Size]) -> Frozen<List<Candidate>> {
+  Frozen.of(people.map(person => Candidate { person }))
 }
 
 // A deal near closing comes first, then pins, and then regions. Someone has to own a family in a
 // region that nobody covers, so anyone may be pinned to it.
-fn Team.choices_for(self, family: Profile) -> Frozen<List<Size>> {
+fn Team.candidates_for(self, family: Profile) -> Frozen<List<Candidate>> {
   claim if family.is_held {
-    every choice in result { @numbers.get(family.owner) == choice }
+    every candidate in result { @numbers.get(family.owner) == candidate.person }
   }
 
-  if family.is_held { return Frozen.of([@numbers[family.owner]]) }
+  if family.is_held { return only([@numbers[family.owner]]) }
 
   covering = @by_region.get(family.region)
   eligible = covering else @everyone
-  pinned =
-    family.pinned_to.filter_map(id => @numbers.get(id)).filter(number => eligible.has(number))
-  if not pinned.is_empty() { return Frozen.of(pinned.sorted()) }
-  if covering is none and @numbers.get(family.owner) is some(owner) { return Frozen.of([owner]) }
+  pinned = family.pinned_to
+    .filter_map(id => @numbers.get(id))
+    .filter(number => eligible.any(candidate => candidate.person == number))
+  if not pinned.is_empty() { return only(pinned.sorted()) }
+  if covering is none and @numbers.get(family.owner) is some(owner) { return only([owner]) }
   eligible
-}
-
-// Someone whose target is 0 takes on no family, unless a pin on it names them, or none of its
-// choices has a larger target. If a pin names one of its choices, then pins name them all.
-fn Team.keep_only(self, family: Profile, choices: [Size]) -> Frozen<Set<Size>> {
-  is_pinned = family.pinned_to.any(id => @numbers.get(id) is some(number) and choices.has(number))
-  if is_pinned or choices.all(choice => @untargeted.has(choice)) { return Frozen.of(Set()) }
-  @untargeted
 }
 
 // Counts each family's accounts by their earlier owner, leaving out those who aren't on the roster.
@@ -227,16 +231,12 @@ fn search(inputs: Inputs, earlier: Earlier?) -> Owners {
   })
 
   shares = team.shares_of(inputs.book, top_of, earlier)
-  families = profiles.map((top, profile) => {
-    choices = team.choices_for(profile)
-    Family {
-      workload: profile.workload,
-      accounts: profile.accounts,
-      owner: team.numbers.get(profile.owner),
-      choices,
-      keep_only: team.keep_only(profile, choices),
-      earlier: shares[top],
-    }
+  families = profiles.map((top, profile) => Family {
+    workload: profile.workload,
+    accounts: profile.accounts,
+    owner: team.numbers.get(profile.owner),
+    candidates: team.candidates_for(profile),
+    earlier: shares[top],
   })
 
   people = inputs.roster.keys()

@@ -13,17 +13,17 @@ fn Search.best_move(edit self, index: Size) -> Move? {
   claim if result is some(move) { move.family == index and @may_move(index, move.to) }
 
   (family, from) = (@families[index], @holders[index])
-  @effort_left -= family.choices.size
+  @effort_left -= family.candidates.size
   relief = @cost_of_adding(from, 0 - family.workload)
 
   var best: Move? = none
-  for to in family.choices {
+  for to in family.choices() {
     if to == from { continue }
     cost = relief + @cost_of_adding(to, family.workload)
     if best is some(known) and known.effect.cost < cost { continue }
     effect = Effect { cost }.with_move(family, from, to)
     if best is some(known) and known.effect <= effect { continue }
-    if not family.is_barred_to(to) { best = Move { family: index, to, effect } }
+    best = Move { family: index, to, effect }
   }
 
   best
@@ -92,15 +92,17 @@ fn Search.best_double_move(edit self, middle: Size) -> DoubleMove? {
   for incoming, family in @families {
     if @effort_left <= 0 { break }
     from = @holders[incoming]
-    if from == middle or not family.may_go_to(middle) { continue }
     if not is_near_a_miss and @cost_of(from) == 0 and not family.is_at_home_with(middle) {
       continue
     }
 
+    // `may_go_to` is a search, so here and below it's only asked when it has to be.
+    if from == middle or not family.may_go_to(middle) { continue }
+
     @effort_left -= 4 * exits.size
     for exit in exits {
       for to in [exit.to, from] {
-        if not @families[exit.family].may_go_to(to) { continue }
+        if to != exit.to and not @families[exit.family].may_go_to(to) { continue }
         (cost, to_beat) = (@cost_of_double(incoming, exit.family, to), best?.effect else Effect {})
         if cost > to_beat.cost { continue }
         effect = Effect { cost }

@@ -26,10 +26,10 @@ fn Search.new(families: [Family], goals: [Goal], effort: Int) -> Search {
   var search = Search {
     families,
     goals: copy goals,
-    holders: families.map(family => {  // until each is placed
-      family.choices.first_where(choice => not family.is_barred_to(choice))
-        else panic("every family has a choice")
-    }),
+    // These stand in until each family is placed.
+    holders: families.map(
+      family => family.choices().first() else panic("every family has a choice")
+    ),
     loads: List.filled(goals.size, 0),
     effort_left: effort,
   }
@@ -53,10 +53,10 @@ fn Search.new(families: [Family], goals: [Goal], effort: Int) -> Search {
   }
 
   // Small families with a choice go last, since they can fill the gaps that the others leave.
-  unplaced.sort_by(index => (families[index].choices.size > 1, 0 - families[index].workload))
+  unplaced.sort_by(index => (families[index].candidates.size > 1, 0 - families[index].workload))
   for index in unplaced {
     family = families[index]
-    person = family.choices.filter(choice => not family.is_barred_to(choice)).min_by(choice => {
+    person = family.choices().list().min_by(choice => {
       (search.cost_of_adding(choice, family.workload), search.loads[choice] - goals[choice].target)
     }) else panic("every family has a choice")
 
