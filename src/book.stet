@@ -270,6 +270,10 @@ pub fn acquire(take book: Book, id: Id, parent: Id, must_stay: fn(Account) -> Bo
   var acquired = hand_over(book, tops, id, owner, must_stay)
   prove every member: Text { acquired.has(member) == (tops.get(member) == id) }
   prove every member, account in acquired { account == Account { ..book[member], owner } }
+  prove every member, _ in acquired { member == id or book[member].parent is not none } by {
+    only_a_top_has_no_parent(book, member, id)
+  }
+
   acquired[id].parent = parent
   acquired
 }

@@ -84,6 +84,8 @@ fn Search.best_double_move(edit self, middle: Size) -> DoubleMove? {
   @effort_left -= @families.size
   var exits = List<Move>()
   for index in 0..@families.size {
+    invariant every exit in exits { @may_move(exit.family, exit.to) }
+
     if @holders[index] == middle and @best_move(index) is some(exit) { exits.push(exit) }
   }
 

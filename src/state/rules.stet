@@ -30,7 +30,13 @@ pub State is saved_state.Stored {
     check_proposals(before, after, edit tx)
     check_acceptances(before, after, role, edit tx)
     check_limits(after, edit tx)
-    if not tx.skips_proof { prove_still_valid(before, after, time.date(tx.now)) }
+
+    // Each route has to prove that the data stays valid. This line has to be here and not in a
+    // helper, since it's what passes the helpers' `proved require` lines on to the routes too.
+    if not tx.skips_proof {
+      proved require if before.is_valid() { after.follows_from(before) }
+      prove_fair_acceptances(before, after)
+    }
   }
 }
 
@@ -110,10 +116,15 @@ inline fn check_owners(before: State, after: State, role: Role?, edit tx: Tx) {
   })
 
   tx.guard_rule("only the director changes owners", owners_kept or role == :director)
-  tx.guard_rule(
-    "a deal near closing stays with its representative",
-    after.has_kept_deals(before, time.date(tx.now)),
-  )
+
+  today = time.date(tx.now)
+  deals_stay = after.accounts.all_changes(before.accounts, (_, was, now) => match was {
+    some(account) => now?.owner == account.owner or not before.must_stay(account, today)
+    none => true
+  })
+
+  tx.guard_rule("a deal near closing stays with its representative", deals_stay)
+  proved require if not tx.skips_proof and before.is_valid() { deals_stay }
 
   // `check_acceptances` allows just the proposal's moves.
   accepts_none = after.proposals.all_changes(before.proposals, (_, _, now) => now?.accepted is none)
@@ -123,13 +134,6 @@ inline fn check_owners(before: State, after: State, role: Role?, edit tx: Tx) {
   )
 
   proved require kept_owners
-}
-
-inline fn State.has_kept_deals(self, before: State, today: time.Date) -> Bool {
-  @accounts.all_changes(before.accounts, (_, was, now) => match was {
-    some(account) => now?.owner == account.owner or not before.must_stay(account, today)
-    none => true
-  })
 }
 
 // Whether each account that changed owner either has a new parent, whose owner it went to, or has

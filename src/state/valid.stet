@@ -10,18 +10,14 @@ spec fn State.is_valid(self) -> Bool {
 
 pub proof fn new_state_is_valid() { claim State {}.is_valid() }
 
-// `prove_still_valid` has every route prove `follows_from`.
+// `State.rules` has every route prove `follows_from`.
 pub proof fn each_change_keeps_it_valid(before: State, after: State) {
   require before.is_valid(), after.follows_from(before)
   claim after.is_valid()
 }
 
-// `State.rules` ends with this, so each route has to prove it. Some rules only hold because of
-// what's already stored, so they're proved here, along with the fact that it stays that way.
-inline fn prove_still_valid(before: State, after: State, today: time.Date) {
-  proved require if before.is_valid() { after.follows_from(before) }
-  proved require if before.is_valid() { after.has_kept_deals(before, today) }
-
+// `State.rules` has every route prove this too, which only holds because of what's already stored.
+inline fn prove_fair_acceptances(before: State, after: State) {
   prove every id: Text {
     if before.is_valid()
         and before.proposals.row(id) is some(shown)
