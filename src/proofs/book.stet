@@ -120,9 +120,6 @@ proof fn has_one_top(book: Book, id: Text, a: Text, b: Text) {
 proof fn only_a_top_has_no_parent(book: Book, id: Text, top: Text) {
   require book.has(id), has_top(book, id, top)
   claim id == top or book[id].parent is not none
-
-  one_level(book, id)
-  has_one_top(book, id, top, id)
 }
 
 proof fn what_a_top_is(book: Book, id: Text, top: Text) {
