@@ -1,5 +1,5 @@
-// A service that stages the yearly reassignment of customer accounts. NOTES.md lists what must
-// never happen, and README.md says what stops each of those things.
+// A service that stages the yearly reassignment of customer accounts. NOTES.md lists the rules
+// that must always hold, and README.md says how sure each of them is.
 
 import cores
 import settings
